@@ -1,0 +1,22 @@
+# Notes
+
+## Open questions about the spec
+- **Can silence settle a question?** A router that filters a reply and a network that loses it
+  leave the same saved replies. So the explanation stays undetermined, and says what the silence
+  suggests. RFC 5780's clients call that filtering, so they give a verdict where this doesn't.
+- **Should the server have a second IP address too?** The spec only gives it a second port. So it
+  refuses a request to change its address, and it doesn't send OTHER-ADDRESS, which clients would
+  take for a second host. Callers have to know the second port.
+- **Who saves the replies, and in what form?** The spec doesn't say. The caller does, as a text file
+  that also has the requests, since a reply alone doesn't show where its request went.
+
+## Rules that must always hold
+1. The address that I'm told is exactly the one that my request came from.
+2. My transaction identifier comes back unchanged.
+3. If I require an attribute that the server doesn't understand, I get an error that names it.
+4. The reply comes from the other port when I ask for that, and only then.
+5. Whatever isn't an intact binding request gets no reply, and nothing that anyone sends stops the
+   server.
+6. Nobody can use the server to flood me: a request gets one reply, to its sender, and hardly
+   larger than itself.
+7. The explanation says undetermined whenever my saved replies can't settle the question.
