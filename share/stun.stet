@@ -1,0 +1,86 @@
+// The STUN wire format (RFC 8489). A message is a header of 20 bytes, and then its attributes.
+import addr { Endpoint }
+
+pub const header_size = 20
+const magic_cookie: u32 = 0x2112_a442
+
+pub table MessageType | number: u16 {
+  binding_request     | 0x0001
+  binding_success     | 0x0101
+}
+
+pub table AttributeType | number: u16 {
+  xor_mapped_address    | 0x0020
+}
+
+pub type TransactionId = [u8; 12]
+
+pub data Message { type_number: u16, id: TransactionId }
+
+// The reasons that a datagram isn't a STUN message.
+pub table Malformed | message: Str {
+  not_stun          | "it doesn't have a STUN header"
+  wrong_length      | "its size isn't the one in its header"
+}
+
+pub fn parse(datagram: [u8]) -> Message fails Malformed {
+  if datagram.size < header_size or datagram[0] >= 0x40 or datagram.load_be32(4) != magic_cookie {
+    fail :not_stun
+  }
+
+  if datagram.load_be16(2) != datagram.size - header_size or datagram.size % 4 != 0 {
+    fail :wrong_length
+  }
+
+  var id: TransactionId = [0; 12]
+  id.copy_from(datagram[8..header_size])
+  Message { type_number: datagram.load_be16(0), id }
+}
+
+// Builds a message from attributes that are already encoded.
+pub fn encode(message_type: MessageType, id: TransactionId, attributes: [u8]) -> List<u8> {
+  var bytes = List<u8>()
+  bytes.put_be16(message_type.number)
+  bytes.put_be16(u16(attributes.size))
+  bytes.put_be32(magic_cookie)
+  bytes.extend(id)
+  bytes.extend(attributes)
+  bytes
+}
+
+// Encodes one attribute. Its length doesn't count the zeros that pad it to a multiple of four.
+pub fn attribute(type_number: u16, value: [u8]) -> List<u8> {
+  var bytes = List<u8>()
+  bytes.put_be16(type_number)
+  bytes.put_be16(u16(value.size))
+  bytes.extend(value)
+  bytes.grow_to(4 + value.size.round_up(4), 0)
+  bytes
+}
+
+// An address is masked with the cookie and the transaction identifier, since some routers rewrite
+// any bytes that look like their own address.
+const port_mask = u16(magic_cookie >> 16)
+
+fn ipv6_mask(id: TransactionId) -> (u64, u64) {
+  ((u64(magic_cookie) << 32) | u64(id.load_be32(0)), id.load_be64(4))
+}
+
+const ipv4_family: u8 = 1
+const ipv6_family: u8 = 2
+
+// Encodes the value of an XOR-MAPPED-ADDRESS.
+pub fn encode_address(endpoint: Endpoint, id: TransactionId) -> List<u8> {
+  var value: List<u8> = [0, if endpoint.address is :v4(_) { ipv4_family } else { ipv6_family }]
+  value.put_be16(endpoint.port ^ port_mask)
+  match endpoint.address {
+    :v4(address) => value.put_be32(address ^ magic_cookie)
+    :v6(high, low) => {
+      (high_mask, low_mask) = ipv6_mask(id)
+      value.put_be64(high ^ high_mask)
+      value.put_be64(low ^ low_mask)
+    }
+  }
+
+  value
+}

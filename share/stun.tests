@@ -1,0 +1,27 @@
+import ./samples { endpoint, hex, message, request, sample_id }
+
+test "a header gives the type and the transaction identifier" {
+  parsed = parse(request())
+  expect parsed.type_number == 1 and parsed.id == sample_id
+}
+
+test "a datagram with a bad header is malformed" {
+  expect parse(request()[..each(0..20)]) fails :not_stun
+  expect parse(message(each("4001", "8001"))) fails :not_stun
+  expect parse(concat([hex("0001 0000 2112a443"), sample_id])) fails :not_stun
+  expect parse(request() + hex("80220000")) fails :wrong_length
+  expect parse(request("80220000")[..20]) fails :wrong_length
+  expect parse(request("802200010a")) fails :wrong_length
+}
+
+test "an attribute is padded to a multiple of four bytes" {
+  expect attribute(0x8022, "") == hex("8022 0000")
+  expect attribute(0x8022, "a") == hex("8022 0001 61000000")
+  expect attribute(0x8022, "abcd") == hex("8022 0004 61626364")
+}
+
+test "addresses are encoded as in RFC 5769" {
+  expect encode_address(endpoint("192.0.2.1:32853"), sample_id) == hex("0001a147 e112a643")
+  expect encode_address(endpoint("[2001:db8:1234:5678:11:2233:4455:6677]:32853"), sample_id)
+    == hex("0002a147 0113a9fa a5d3f179 bc25f4b5 bed2b9d9")
+}

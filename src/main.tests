@@ -1,0 +1,61 @@
+// These tests run the real main on a simulated network and clock.
+import server/scenarios { checkpoint, send_sigterm, udp_connect_to, udp_listen_at, write_bytes }
+import /share/samples { hex, message, request }
+
+with scenarios
+
+const main_port: net.Port = 8090
+
+fn with_server(scenario: fn()) {
+  scenarios.run(main, settings: ["--host", "127.0.0.1", "--port", "8090"], scenario)
+}
+
+// Opens a socket at this port of 127.0.0.1, and points it at the server.
+fn open(caller: Str, port: net.Port) {
+  udp_listen_at(caller, port)
+  udp_connect_to(caller, main_port)
+}
+
+// Sends a datagram, unless it's empty, and returns the next one that arrives within a second.
+fn send(caller: Str, datagram: [u8]) -> List<u8> { write_bytes(caller, datagram, 1s).bytes() }
+
+// The reply to a caller at this port of 127.0.0.1.
+fn reflection(port: Int) -> List<u8> {
+  message("0101", "0020 0008 0001 {(port ^ 0x2112).hex(4)} 5e12a443")
+}
+
+test "a request gets one reply, with its own address" {
+  with_server(() => {
+    open("ann", 40_000)
+    expect send("ann", request()) == reflection(40_000)
+    expect send("ann", []).is_empty()
+  })
+}
+
+test "junk gets no reply, and the server carries on" {
+  with_server(() => {
+    open("ann", 40_000)
+    expect send("ann", hex("00")).is_empty()
+    expect send("ann", reflection(40_000)).is_empty()
+    expect send("ann", request()) == reflection(40_000)
+  })
+}
+
+test "callers that ask at once are each told their own address" {
+  with_server(() => {
+    for i in 0..4 {
+      open("caller-{i}", net.Port.of(40_000 + i) else panic("that's a port"))
+    }
+
+    replies = simulate(only: [], () => tasks.map_index(4, i => send("caller-{i}", request())))
+    expect replies == List.filled_by(4, i => reflection(40_000 + i))
+  })
+}
+
+test "SIGTERM stops the server at once" {
+  with_server(() => {
+    since = checkpoint()
+    send_sigterm()
+    expect since.exit_codes() == [0] and checkpoint().at - since.at < 1000
+  })
+}
