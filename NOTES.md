@@ -20,3 +20,10 @@
 6. Nobody can use the server to flood me: a request gets one reply, to its sender, and hardly
    larger than itself.
 7. The explanation says undetermined whenever my saved replies can't settle the question.
+
+## Other rules
+- A request in the form of RFC 3489, with no magic cookie, gets no reply.
+- The required attributes of RFC 8489 are known, and ignored in a request. So credentials are
+  neither checked nor refused. Those of ICE and TURN, PADDING and RESPONSE-PORT are unknown.
+- An error lists each unknown attribute once, in ascending order. That includes any that follow
+  MESSAGE-INTEGRITY, which RFC 8489 would ignore, since the spec makes no exception.

@@ -7,20 +7,42 @@ const magic_cookie: u32 = 0x2112_a442
 pub table MessageType | number: u16 {
   binding_request     | 0x0001
   binding_success     | 0x0101
+  binding_error       | 0x0111
 }
 
-pub table AttributeType | number: u16 {
-  xor_mapped_address    | 0x0020
+// The attributes that this program knows. One that's known but out of place is ignored, as
+// credentials are by a server that asks for none.
+pub table AttributeType    | number: u16 {
+  mapped_address           | 0x0001
+  username                 | 0x0006
+  message_integrity        | 0x0008
+  error_code               | 0x0009
+  unknown_attributes       | 0x000a
+  realm                    | 0x0014
+  nonce                    | 0x0015
+  message_integrity_sha256 | 0x001c
+  password_algorithm       | 0x001d
+  userhash                 | 0x001e
+  xor_mapped_address       | 0x0020
+}
+
+// A receiver has to understand the attributes below 0x8000, and may ignore the others.
+pub fn is_required_but_unknown(type_number: u16) -> Bool {
+  type_number < 0x8000 and not AttributeType.all.any(known => known.number == type_number)
 }
 
 pub type TransactionId = [u8; 12]
 
-pub data Message { type_number: u16, id: TransactionId }
+// The value is borrowed from the datagram, and doesn't include its padding.
+pub data Attribute { type_number: u16, value: [u8] }
+
+pub data Message { type_number: u16, id: TransactionId, attributes: List<Attribute> }
 
 // The reasons that a datagram isn't a STUN message.
 pub table Malformed | message: Str {
   not_stun          | "it doesn't have a STUN header"
   wrong_length      | "its size isn't the one in its header"
+  attribute_overrun | "an attribute runs past its end"
 }
 
 pub fn parse(datagram: [u8]) -> Message fails Malformed {
@@ -34,7 +56,26 @@ pub fn parse(datagram: [u8]) -> Message fails Malformed {
 
   var id: TransactionId = [0; 12]
   id.copy_from(datagram[8..header_size])
-  Message { type_number: datagram.load_be16(0), id }
+  Message { type_number: datagram.load_be16(0), id, attributes: parse_attributes(datagram) }
+}
+
+// Padding may hold any bytes.
+fn parse_attributes(datagram: [u8]) -> List<Attribute> fails Malformed {
+  require datagram.size % 4 == 0
+
+  var attributes = List<Attribute>(), at = header_size
+  while at < datagram.size {
+    value_end = at + 4 + datagram.load_be16(at + 2)
+    if value_end > datagram.size { fail :attribute_overrun }
+    attributes.push(Attribute {
+      type_number: datagram.load_be16(at),
+      value: datagram[at + 4..value_end],
+    })
+
+    at = value_end.round_up(4)
+  }
+
+  attributes
 }
 
 // Builds a message from attributes that are already encoded.
@@ -82,5 +123,23 @@ pub fn encode_address(endpoint: Endpoint, id: TransactionId) -> List<u8> {
     }
   }
 
+  value
+}
+
+pub table ErrorCode | hundreds: u8 | rest: u8 | reason: Str {
+  unknown_attribute | 4            | 20       | "Unknown Attribute"
+}
+
+// Encodes the value of an ERROR-CODE.
+pub fn encode_error(code: ErrorCode) -> List<u8> {
+  var value: List<u8> = [0, 0, code.hundreds, code.rest]
+  value.extend(code.reason)
+  value
+}
+
+// Encodes the value of an UNKNOWN-ATTRIBUTES.
+pub fn encode_type_numbers(type_numbers: [u16]) -> List<u8> {
+  var value = List<u8>()
+  for type_number in type_numbers { value.put_be16(type_number) }
   value
 }

@@ -25,3 +25,22 @@ test "addresses are encoded as in RFC 5769" {
   expect encode_address(endpoint("[2001:db8:1234:5678:11:2233:4455:6677]:32853"), sample_id)
     == hex("0002a147 0113a9fa a5d3f179 bc25f4b5 bed2b9d9")
 }
+
+test "an attribute's padding is skipped, whatever it holds" {
+  datagram = request("8022 0001 61ffffff  0024 0000  8023 0006 01020304 05060024")
+  attributes = parse(datagram).attributes
+  expect attributes.map(each => each.type_number) == [0x8022, 0x0024, 0x8023]
+  expect attributes.map(each => copy each.value) == [hex("61"), [], hex("010203040506")]
+}
+
+test "an attribute can't run past the end" {
+  expect parse(
+    request(each("8022 0001", "8022 0005 61626364", "8022 0000 8022 ffff"))
+  ) fails :attribute_overrun
+}
+
+test "attributes read back as they were written" (written: List<(u16, List<u8>)>) {
+  body = written.flat_map(((type_number, value)) => attribute(type_number, value))
+  datagram = encode(:binding_request, sample_id, body)
+  expect parse(datagram).attributes.map(each => (each.type_number, copy each.value)) == written
+}
