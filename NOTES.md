@@ -27,3 +27,5 @@
   neither checked nor refused. Those of ICE and TURN, PADDING and RESPONSE-PORT are unknown.
 - An error lists each unknown attribute once, in ascending order. That includes any that follow
   MESSAGE-INTEGRITY, which RFC 8489 would ignore, since the spec makes no exception.
+- A reply has a checksum if its request had one. A request whose checksum is wrong, or isn't its
+  last attribute, isn't intact.

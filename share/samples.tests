@@ -23,3 +23,28 @@ pub fn message(message_type: Str, attributes: Str = "") -> List<u8> {
 }
 
 pub fn request(attributes: Str = "") -> List<u8> { message("0001", attributes) }
+
+// The request of RFC 5769, section 2.1. It's padded with spaces, and ends with a checksum.
+pub fn rfc_request() -> List<u8> {
+  request("""
+    8022 0010 5354554e 20746573 7420636c 69656e74
+    0024 0004 6e0001ff
+    8029 0008 932ff9b1 51263b36
+    0006 0009 6576746a 3a683676 59202020
+    0008 0014 9aeaa70c bfd8cb56 781ef2b5 b2d3f249 c1b571a2
+    8028 0004 e57a3bcf
+    """)
+}
+
+// The reply of RFC 5769, section 2.2, to a caller at 192.0.2.1:32853.
+pub fn rfc_reply() -> List<u8> {
+  message(
+    "0101",
+    """
+      8022 000b 74657374 20766563 746f7220
+      0020 0008 0001a147 e112a643
+      0008 0014 2b91f599 fd9e90c3 8c7489f9 2af9ba53 f06be7d7
+      8028 0004 c07d4c96
+      """,
+  )
+}

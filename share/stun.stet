@@ -1,5 +1,6 @@
 // The STUN wire format (RFC 8489). A message is a header of 20 bytes, and then its attributes.
 import addr { Endpoint }
+import crc
 
 pub const header_size = 20
 const magic_cookie: u32 = 0x2112_a442
@@ -24,6 +25,7 @@ pub table AttributeType    | number: u16 {
   password_algorithm       | 0x001d
   userhash                 | 0x001e
   xor_mapped_address       | 0x0020
+  fingerprint              | 0x8028
 }
 
 // A receiver has to understand the attributes below 0x8000, and may ignore the others.
@@ -38,11 +40,17 @@ pub data Attribute { type_number: u16, value: [u8] }
 
 pub data Message { type_number: u16, id: TransactionId, attributes: List<Attribute> }
 
+// Only the first attribute of a type counts.
+pub fn Message.value_of(self, wanted: AttributeType) -> [u8]? {
+  @attributes.first_where(each => each.type_number == wanted.number)?.value
+}
+
 // The reasons that a datagram isn't a STUN message.
 pub table Malformed | message: Str {
   not_stun          | "it doesn't have a STUN header"
   wrong_length      | "its size isn't the one in its header"
   attribute_overrun | "an attribute runs past its end"
+  bad_fingerprint   | "its checksum is wrong, or isn't its last attribute"
 }
 
 pub fn parse(datagram: [u8]) -> Message fails Malformed {
@@ -67,25 +75,46 @@ fn parse_attributes(datagram: [u8]) -> List<Attribute> fails Malformed {
   while at < datagram.size {
     value_end = at + 4 + datagram.load_be16(at + 2)
     if value_end > datagram.size { fail :attribute_overrun }
-    attributes.push(Attribute {
-      type_number: datagram.load_be16(at),
-      value: datagram[at + 4..value_end],
-    })
+    type_number = datagram.load_be16(at)
+    if type_number == AttributeType.fingerprint.number and not ends_with_fingerprint(datagram, at) {
+      fail :bad_fingerprint
+    }
 
+    attributes.push(Attribute { type_number, value: datagram[at + 4..value_end] })
     at = value_end.round_up(4)
   }
 
   attributes
 }
 
+const fingerprint_size = 8
+
+// The checksum covers all that comes before its attribute, including a length that counts it.
+fn checksum(covered: [u8]) -> u32 { crc.crc32(0, covered) ^ 0x5354_554e }
+
+fn ends_with_fingerprint(datagram: [u8], at: Size) -> Bool {
+  at + fingerprint_size == datagram.size
+    and datagram.load_be16(at + 2) == 4
+    and datagram.load_be32(at + 4) == checksum(datagram[..at])
+}
+
 // Builds a message from attributes that are already encoded.
-pub fn encode(message_type: MessageType, id: TransactionId, attributes: [u8]) -> List<u8> {
+pub fn encode(
+  message_type: MessageType,
+  id: TransactionId,
+  attributes: [u8],
+  has_fingerprint: Bool,
+) -> List<u8> {
   var bytes = List<u8>()
   bytes.put_be16(message_type.number)
-  bytes.put_be16(u16(attributes.size))
+  bytes.put_be16(u16(attributes.size + if has_fingerprint { fingerprint_size } else { 0 }))
   bytes.put_be32(magic_cookie)
   bytes.extend(id)
   bytes.extend(attributes)
+  if has_fingerprint {
+    bytes.append(attribute(AttributeType.fingerprint.number, checksum(bytes).be_bytes()))
+  }
+
   bytes
 }
 

@@ -1,4 +1,4 @@
-import ./samples { endpoint, hex, message, request, sample_id }
+import ./samples { endpoint, hex, message, request, rfc_reply, rfc_request, sample_id }
 
 test "a header gives the type and the transaction identifier" {
   parsed = parse(request())
@@ -41,6 +41,39 @@ test "an attribute can't run past the end" {
 
 test "attributes read back as they were written" (written: List<(u16, List<u8>)>) {
   body = written.flat_map(((type_number, value)) => attribute(type_number, value))
-  datagram = encode(:binding_request, sample_id, body)
+  datagram = encode(:binding_request, sample_id, body, has_fingerprint: false)
+  if written.any(((type_number, _)) => type_number == 0x8028) {
+    expect parse(datagram) fails :bad_fingerprint  // A generated checksum won't be the right one.
+    return
+  }
+
   expect parse(datagram).attributes.map(each => (each.type_number, copy each.value)) == written
+}
+
+test "the checksums of RFC 5769 are accepted" {
+  expect parse(rfc_request()).attributes.size == 6
+  expect parse(rfc_reply()).attributes.size == 4
+}
+
+test "a checksum is written as in RFC 5769" {
+  reply = rfc_reply()
+  expect encode(:binding_success, sample_id, reply[20..reply.size - 8], true) == reply
+}
+
+test "a damaged identifier, value, padding or checksum is noticed" {
+  var datagram = rfc_request()
+  datagram[each(8, 19, 24, 73, 99, 104, 107)] ^= each(0x01, 0x80)
+  expect parse(datagram) fails :bad_fingerprint
+}
+
+test "a checksum has to be four bytes long, and last" {
+  expect parse(request(each("8028 0000", "8028 0008 00000000 00000000"))) fails :bad_fingerprint
+
+  // This one is right for the bytes before it.
+  header = request("8028 0004 00000000 8022 0000")[..20]
+  expect parse(concat([
+    header,
+    attribute(0x8028, checksum(header).be_bytes()),
+    hex("8022 0000"),
+  ])) fails :bad_fingerprint
 }

@@ -24,11 +24,16 @@ fn unknown_types(request: Message) -> List<u16> {
 fn name_unknown(request: Message, types: [u16]) -> List<u8> {
   code = stun.attribute(AttributeType.error_code.number, stun.encode_error(:unknown_attribute))
   names = stun.attribute(AttributeType.unknown_attributes.number, stun.encode_type_numbers(types))
-  stun.encode(:binding_error, request.id, code + names)
+  encode_reply(request, :binding_error, code + names)
 }
 
 fn reflect(request: Message, source: Endpoint) -> List<u8> {
   address = stun.encode_address(source, request.id)
   attributes = stun.attribute(AttributeType.xor_mapped_address.number, address)
-  stun.encode(:binding_success, request.id, attributes)
+  encode_reply(request, :binding_success, attributes)
+}
+
+// A caller that sends a checksum may need one to tell STUN from its other traffic.
+fn encode_reply(request: Message, message_type: MessageType, attributes: [u8]) -> List<u8> {
+  stun.encode(message_type, request.id, attributes, request.value_of(:fingerprint) is not none)
 }

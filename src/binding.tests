@@ -1,4 +1,4 @@
-import /share/samples { endpoint, message, request }
+import /share/samples { endpoint, message, request, rfc_request }
 
 fn caller() -> Endpoint { endpoint("192.0.2.1:32853") }
 
@@ -31,4 +31,16 @@ test "an unknown required attribute is named in an error" {
 test "each unknown required attribute is named once" {
   expect respond(request("7001 0000 8022 0000 0024 0000 7001 0000"), caller())
     == message("0111", "{error_420} 000a 0004 0024 7001")
+}
+
+// These checksums were worked out with zlib.
+test "a request with a checksum gets a reply with one" {
+  expect respond(request("8028 0004 fdf6ae02"), caller())
+    == message("0101", "{reflection} 8028 0004 7d281f59")
+  expect respond(rfc_request(), caller())
+    == message("0111", "{error_420} 000a 0002 0024 0000 8028 0004 bd47dc87")
+}
+
+test "a request with a wrong checksum gets no reply, not even an error" {
+  expect respond(request("{each("", "7001 0000")} 8028 0004 00000000"), caller()) is none
 }
