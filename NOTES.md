@@ -29,3 +29,8 @@
   MESSAGE-INTEGRITY, which RFC 8489 would ignore, since the spec makes no exception.
 - A reply has a checksum if its request had one. A request whose checksum is wrong, or isn't its
   last attribute, isn't intact.
+- Both ports take requests, and each is the other's alternate. A reply comes from the IP address
+  that its request was sent to.
+- An error always comes from the port that was asked, so that the caller's router lets it in.
+- Only the first CHANGE-REQUEST counts. One that asks for another address gets error 420, which
+  names it, and one that isn't four bytes long gets error 400.

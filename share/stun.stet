@@ -15,6 +15,7 @@ pub table MessageType | number: u16 {
 // credentials are by a server that asks for none.
 pub table AttributeType    | number: u16 {
   mapped_address           | 0x0001
+  change_request           | 0x0003
   username                 | 0x0006
   message_integrity        | 0x0008
   error_code               | 0x0009
@@ -155,7 +156,18 @@ pub fn encode_address(endpoint: Endpoint, id: TransactionId) -> List<u8> {
   value
 }
 
+// Where a request wants its reply to come from (RFC 5780, section 7.2).
+pub data Change { other_address: Bool = false, other_port: Bool = false }
+
+// Returns none if the message has a CHANGE-REQUEST of the wrong size.
+pub fn Message.change(self) -> Change? {
+  value = @value_of(:change_request) else return Change {}
+  [_, _, _, flags] = value else return none
+  Change { other_address: (flags & 4) != 0, other_port: (flags & 2) != 0 }
+}
+
 pub table ErrorCode | hundreds: u8 | rest: u8 | reason: Str {
+  bad_request       | 4            | 0        | "Bad Request"
   unknown_attribute | 4            | 20       | "Unknown Attribute"
 }
 

@@ -2,29 +2,44 @@
 import addr { Endpoint }
 import /share/stun { AttributeType, Message, MessageType }
 
+pub data Reply { bytes: List<u8>, from_other_port: Bool = false }
+
 // Returns none for anything but a binding request. Two servers that answered each other's replies
 // or errors would never stop.
-pub fn respond(datagram: [u8], source: Endpoint) -> List<u8>? {
+pub fn respond(datagram: [u8], source: Endpoint) -> Reply? {
   request = stun.parse(datagram) catch _ { return none }
   if request.type_number != MessageType.binding_request.number { return none }
 
-  unknown = unknown_types(request)
-  if not unknown.is_empty() { return name_unknown(request, unknown) }
-  reflect(request, source)
+  // An error always comes from the port that was asked, so that the caller's router lets it in.
+  refused = refused_types(request)
+  if not refused.is_empty() { return Reply { bytes: name_refused(request, refused) } }
+  change = request.change() else return Reply { bytes: bad_request(request) }
+  Reply { bytes: reflect(request, source), from_other_port: change.other_port }
 }
 
-// Lists each type once, in ascending order.
-fn unknown_types(request: Message) -> List<u16> {
+// Lists the attributes that the request requires and the server can't honor, each once and in
+// ascending order. It has no other address to answer from, and if it ignored a request for that,
+// the caller would think that its router lets in any host. RFC 5780 has it name CHANGE-REQUEST.
+fn refused_types(request: Message) -> List<u16> {
   var types = request.attributes.map(each => each.type_number).filter(stun.is_required_but_unknown)
+  if request.change() is some(change) and change.other_address {
+    types.push(AttributeType.change_request.number)
+  }
+
   types.sort()
   types.dedup()
   types
 }
 
-fn name_unknown(request: Message, types: [u16]) -> List<u8> {
+fn name_refused(request: Message, types: [u16]) -> List<u8> {
   code = stun.attribute(AttributeType.error_code.number, stun.encode_error(:unknown_attribute))
   names = stun.attribute(AttributeType.unknown_attributes.number, stun.encode_type_numbers(types))
   encode_reply(request, :binding_error, code + names)
+}
+
+fn bad_request(request: Message) -> List<u8> {
+  code = stun.attribute(AttributeType.error_code.number, stun.encode_error(:bad_request))
+  encode_reply(request, :binding_error, code)
 }
 
 fn reflect(request: Message, source: Endpoint) -> List<u8> {

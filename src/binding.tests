@@ -2,12 +2,17 @@ import /share/samples { endpoint, message, request, rfc_request }
 
 fn caller() -> Endpoint { endpoint("192.0.2.1:32853") }
 
+// Returns the reply, which has to come from the port that was asked.
+fn plain_reply(datagram: [u8]) -> List<u8> {
+  reply = respond(datagram, caller()) else panic("there's no reply")
+  expect not reply.from_other_port
+  reply.bytes
+}
+
 const reflection = "0020 0008 0001a147 e112a643"
 const error_420 = "0009 0015 00000414 556e6b6e 6f776e20 41747472 69627574 65000000"
 
-test "a request is told its source" {
-  expect respond(request(), caller()) == message("0101", reflection)
-}
+test "a request is told its source" { expect plain_reply(request()) == message("0101", reflection) }
 
 test "an indication, a reply, an error or another method gets no reply" {
   expect respond(message(each("0011", "0101", "0111", "0003")), caller()) is none
@@ -15,32 +20,61 @@ test "an indication, a reply, an error or another method gets no reply" {
 
 test "optional attributes and credentials are ignored" {
   attributes = each("8000 0000", "ffff 0001 61000000", "0006 0003 616e6e00")
-  expect respond(request(attributes), caller()) == message("0101", reflection)
+  expect plain_reply(request(attributes)) == message("0101", reflection)
 }
 
 test "an address in the request doesn't change the answer" {
-  expect respond(request("0020 0008 00010000 00000000"), caller()) == message("0101", reflection)
+  expect plain_reply(request("0020 0008 00010000 00000000")) == message("0101", reflection)
 }
 
 test "an unknown required attribute is named in an error" {
   name = each("0000", "0002", "0024", "0027", "7fff")
-  expect respond(request("{name} 0001 61000000"), caller())
+  expect plain_reply(request("{name} 0001 61000000"))
     == message("0111", "{error_420} 000a 0002 {name} 0000")
 }
 
 test "each unknown required attribute is named once" {
-  expect respond(request("7001 0000 8022 0000 0024 0000 7001 0000"), caller())
+  expect plain_reply(request("7001 0000 8022 0000 0024 0000 7001 0000"))
     == message("0111", "{error_420} 000a 0004 0024 7001")
 }
 
 // These checksums were worked out with zlib.
 test "a request with a checksum gets a reply with one" {
-  expect respond(request("8028 0004 fdf6ae02"), caller())
+  expect plain_reply(request("8028 0004 fdf6ae02"))
     == message("0101", "{reflection} 8028 0004 7d281f59")
-  expect respond(rfc_request(), caller())
+  expect plain_reply(rfc_request())
     == message("0111", "{error_420} 000a 0002 0024 0000 8028 0004 bd47dc87")
 }
 
 test "a request with a wrong checksum gets no reply, not even an error" {
   expect respond(request("{each("", "7001 0000")} 8028 0004 00000000"), caller()) is none
+}
+
+test "a request for the other port is answered from there" {
+  expect respond(request("0003 0004 {each("00000002", "fffffffb")}"), caller())
+    == Reply { bytes: message("0101", reflection), from_other_port: true }
+}
+
+test "a request for no change is answered from the same port" {
+  attributes =
+    each("0003 0004 00000000", "0003 0004 fffffff9", "0003 0004 00000000 0003 0004 00000002")
+  expect plain_reply(request(attributes)) == message("0101", reflection)
+}
+
+test "a request for another address is refused by name" {
+  expect plain_reply(request("0003 0004 {each("00000004", "00000006")}"))
+    == message("0111", "{error_420} 000a 0002 0003 0000")
+}
+
+test "an unknown attribute is named whatever change is asked for" {
+  expect plain_reply(request("{each("0003 0004 00000002", "0003 0000")} 7001 0000"))
+    == message("0111", "{error_420} 000a 0002 7001 0000")
+  expect plain_reply(request("7001 0000 0003 0004 00000004"))
+    == message("0111", "{error_420} 000a 0004 0003 7001")
+}
+
+test "a change of the wrong size is a bad request" {
+  expect plain_reply(
+    request(each("0003 0000", "0003 0003 00000002", "0003 0008 00000002 00000002"))
+  ) == message("0111", "0009 000f 00000400 42616420 52657175 65737400")
 }
