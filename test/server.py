@@ -1,0 +1,153 @@
+#!/usr/bin/env python3
+"""Tries the built server on real sockets, with STUN code that shares nothing with the server's."""
+import os
+import random
+import socket
+import struct
+import subprocess
+import threading
+import time
+import zlib
+from contextlib import contextmanager
+
+PORTS = (int(os.environ["PORT"]), int(os.environ["PORT"]) + 1)
+COOKIE = bytes.fromhex("2112a442")
+
+
+@contextmanager
+def server(host):
+    arguments = ["--host", host, "--port", str(PORTS[0]), "--other-port", str(PORTS[1])]
+    process = subprocess.Popen([os.environ["PROGRAM"], *arguments], stdout=subprocess.PIPE)
+    try:
+        assert process.stdout.readline().startswith(b"listening")
+        yield process
+        process.terminate()
+        assert process.wait(10) == 0
+    finally:
+        process.kill()
+
+
+def caller(host="127.0.0.1"):
+    sock = socket.socket(socket.AF_INET6 if ":" in host else socket.AF_INET, socket.SOCK_DGRAM)
+    sock.bind((host, 0))
+    sock.settimeout(10)
+    return sock
+
+
+def checksum(covered):
+    return struct.pack(">I", zlib.crc32(covered) ^ 0x5354554E)
+
+
+def request(attributes):
+    body = b"".join(struct.pack(">HH", t, len(v)) + v + b"\0" * (-len(v) % 4) for t, v in attributes)
+    covered = struct.pack(">HH", 1, len(body) + 8) + COOKIE + os.urandom(12) + body
+    return covered + struct.pack(">HH", 0x8028, 4) + checksum(covered)
+
+
+def ask(sock, to, attributes=()):
+    """Returns the reply's type, its attributes and its sender."""
+    sent = request(attributes)
+    sock.sendto(sent, to)
+    reply, sender = sock.recvfrom(65535)
+    assert reply[4:20] == sent[4:20] and reply[-4:] == checksum(reply[:-8])
+    kind, length = struct.unpack_from(">HH", reply)
+    assert length == len(reply) - 20
+    found, at = {}, 20
+    while at < len(reply):
+        t, size = struct.unpack_from(">HH", reply, at)
+        found[t] = reply[at + 4 : at + 4 + size]
+        at += 4 + size + -size % 4
+    if 0x20 in found:
+        plain = bytes(a ^ b for a, b in zip(found[0x20][2:], COOKIE[:2] + sent[4:20]))
+        family = {1: socket.AF_INET, 2: socket.AF_INET6}[found[0x20][1]]
+        found[0x20] = (socket.inet_ntop(family, plain[2:]), int.from_bytes(plain[:2], "big"))
+    return kind, found, sender[:2]
+
+
+def check_both_ports(sock, host):
+    for asked, other in (PORTS, PORTS[::-1]):
+        for attributes, port in (([], asked), ([(3, b"\0\0\0\2")], other)):
+            kind, found, sender = ask(sock, (host, asked), attributes)
+            assert (kind, found[0x20], sender) == (0x101, sock.getsockname()[:2], (host, port))
+
+
+def check_largest_requests():
+    sock, to = caller(), ("127.0.0.1", PORTS[0])
+    count = (65507 - 28) // 4
+    types = random.Random(1).sample(range(0x100, 0x8000), count)
+    kind, found, _ = ask(sock, to, [(t, b"") for t in types])
+    assert kind == 0x111 and found[9][:4] == b"\0\0\4\x14"
+    assert found[10] == struct.pack(f">{count}H", *sorted(types))
+    assert ask(sock, to, [(0x8022, b"x" * (4 * count - 4))])[0] == 0x101
+
+
+def check_junk():
+    """A reply to any of the junk would arrive ahead of the one that `ask` expects."""
+    sock, to, rng = caller(), ("127.0.0.1", PORTS[0]), random.Random(2)
+    for size in [0, 65507, *range(300)]:
+        sock.sendto(rng.randbytes(size), to)
+        sock.sendto(request([(0x8022, b"abcde")])[: size % 40], to)
+        assert ask(sock, to)[0] == 0x101
+
+
+def check_many_callers():
+    socks = [caller(f"127.0.0.{2 + i}") for i in range(8)]
+    finished = []
+
+    def work(sock):
+        for _ in range(250):
+            check_both_ports(sock, "127.0.0.1")
+        finished.append(sock)
+
+    threads = [threading.Thread(target=work, args=(sock,)) for sock in socks]
+    for thread in threads:
+        thread.start()
+    for thread in threads:
+        thread.join()
+    assert len(finished) == len(socks)
+
+
+def check_flood(process):
+    """While one port gets more than it can answer, the other port and SIGTERM still work."""
+    heavy = request([(t, b"") for t in random.Random(3).sample(range(0x100, 0x8000), 16000)])
+    deadline = time.monotonic() + 20
+
+    def flood():
+        sock = caller()
+        while process.poll() is None and time.monotonic() < deadline:
+            sock.sendto(heavy, ("127.0.0.1", PORTS[0]))
+
+    thread = threading.Thread(target=flood, daemon=True)
+    thread.start()
+    time.sleep(0.2)
+    for _ in range(5):
+        assert ask(caller(), ("127.0.0.1", PORTS[1]))[0] == 0x101
+    process.terminate()
+    assert process.wait(10) == 0
+    thread.join()
+
+
+def has_ipv6():
+    try:
+        return bool(caller("::1"))
+    except OSError:
+        return False
+
+
+with server("127.0.0.1") as running:
+    check_both_ports(caller(), "127.0.0.1")
+    check_largest_requests()
+    check_junk()
+    check_many_callers()
+    check_flood(running)
+
+# Left to itself, the system would send the other port's reply from 127.0.0.1.
+with server("0.0.0.0"):
+    check_both_ports(caller(), "127.0.0.9")
+
+if has_ipv6():
+    with server("::"):
+        check_both_ports(caller("::1"), "::1")
+        check_both_ports(caller(), "127.0.0.9")
+else:
+    print("this machine has no IPv6, so that wasn't tried")
