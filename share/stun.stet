@@ -1,6 +1,7 @@
 // The STUN wire format (RFC 8489). A message is a header of 20 bytes, and then its attributes.
 import addr { Endpoint }
 import crc
+import ./rfc
 
 pub const header_size = 20
 const magic_cookie: u32 = 0x2112_a442
@@ -55,6 +56,13 @@ pub table Malformed | message: Str {
 }
 
 pub fn parse(datagram: [u8]) -> Message fails Malformed {
+  claim succeeds == rfc.is_intact(datagram)
+  claim if succeeds {
+    result.type_number == rfc.word(datagram, 0)
+      and result.id[..] == datagram[8..20]
+      and 20 + 4 * result.attributes.size <= datagram.size
+  }
+
   if datagram.size < header_size or datagram[0] >= 0x40 or datagram.load_be32(4) != magic_cookie {
     fail :not_stun
   }
@@ -70,10 +78,15 @@ pub fn parse(datagram: [u8]) -> Message fails Malformed {
 
 // Padding may hold any bytes.
 fn parse_attributes(datagram: [u8]) -> List<Attribute> fails Malformed {
-  require datagram.size % 4 == 0
+  require datagram.size >= header_size and datagram.size % 4 == 0
+  claim succeeds == rfc.has_whole_attributes(datagram, 20)
+  claim if succeeds { 20 + 4 * result.size <= datagram.size }
 
   var attributes = List<Attribute>(), at = header_size
   while at < datagram.size {
+    invariant 20 + 4 * attributes.size <= at <= datagram.size and at % 4 == 0
+    invariant rfc.has_whole_attributes(datagram, at) == rfc.has_whole_attributes(datagram, 20)
+
     value_end = at + 4 + datagram.load_be16(at + 2)
     if value_end > datagram.size { fail :attribute_overrun }
     type_number = datagram.load_be16(at)
@@ -106,6 +119,12 @@ pub fn encode(
   attributes: [u8],
   has_fingerprint: Bool,
 ) -> List<u8> {
+  require attributes.size + fingerprint_size <= 0xffff
+  claim result.size == 20 + attributes.size + if has_fingerprint { 8 } else { 0 }
+  claim if attributes.size % 4 == 0 { rfc.has_header(result) }
+  claim rfc.word(result, 0) == message_type.number and result[8..20] == id[..]
+  claim result[20..20 + attributes.size] == attributes
+
   var bytes = List<u8>()
   bytes.put_be16(message_type.number)
   bytes.put_be16(u16(attributes.size + if has_fingerprint { fingerprint_size } else { 0 }))
@@ -121,6 +140,11 @@ pub fn encode(
 
 // Encodes one attribute. Its length doesn't count the zeros that pad it to a multiple of four.
 pub fn attribute(type_number: u16, value: [u8]) -> List<u8> {
+  require value.size <= 0xffff
+  claim result.size == 4 + (value.size + 3) / 4 * 4
+  claim rfc.word(result, 0) == type_number and rfc.word(result, 2) == value.size
+  claim result[4..4 + value.size] == value
+
   var bytes = List<u8>()
   bytes.put_be16(type_number)
   bytes.put_be16(u16(value.size))
@@ -142,6 +166,9 @@ const ipv6_family: u8 = 2
 
 // Encodes the value of an XOR-MAPPED-ADDRESS.
 pub fn encode_address(endpoint: Endpoint, id: TransactionId) -> List<u8> {
+  claim result.size == if endpoint.address is :v4(_) { 8 } else { 20 }
+  claim rfc.decodes_to(result, 0, id, endpoint)
+
   var value: List<u8> = [0, if endpoint.address is :v4(_) { ipv4_family } else { ipv6_family }]
   value.put_be16(endpoint.port ^ port_mask)
   match endpoint.address {
@@ -180,6 +207,8 @@ pub fn encode_error(code: ErrorCode) -> List<u8> {
 
 // Encodes the value of an UNKNOWN-ATTRIBUTES.
 pub fn encode_type_numbers(type_numbers: [u16]) -> List<u8> {
+  claim result.size == 2 * type_numbers.size
+
   var value = List<u8>()
   for type_number in type_numbers { value.put_be16(type_number) }
   value

@@ -1,5 +1,6 @@
 // Decides what to send back for a datagram. Nothing here waits or remembers a caller.
 import addr { Endpoint }
+import /share/rfc
 import /share/stun { AttributeType, Message, MessageType }
 
 pub data Reply { bytes: List<u8>, from_other_port: Bool = false }
@@ -7,6 +8,19 @@ pub data Reply { bytes: List<u8>, from_other_port: Bool = false }
 // Returns none for anything but a binding request. Two servers that answered each other's replies
 // or errors would never stop.
 pub fn respond(datagram: [u8], source: Endpoint) -> Reply? {
+  claim never panics
+  claim (result is not none) == rfc.is_binding_request(datagram)
+  claim if result is some(reply) {
+    rfc.has_header(reply.bytes) and rfc.has_same_id(reply.bytes, datagram)
+  }
+
+  claim if result is some(reply) {
+    rfc.reflects(reply.bytes, source) or rfc.word(reply.bytes, 0) == 0x0111
+  }
+
+  // A forged request gains an attacker little.
+  claim if result is some(reply) { reply.bytes.size <= datagram.size + 40 }
+
   request = stun.parse(datagram) catch _ { return none }
   if request.type_number != MessageType.binding_request.number { return none }
 
@@ -43,6 +57,8 @@ fn bad_request(request: Message) -> List<u8> {
 }
 
 fn reflect(request: Message, source: Endpoint) -> List<u8> {
+  claim rfc.reflects(result, source) and result[8..20] == request.id[..] and result.size <= 52
+
   address = stun.encode_address(source, request.id)
   attributes = stun.attribute(AttributeType.xor_mapped_address.number, address)
   encode_reply(request, :binding_success, attributes)

@@ -1,0 +1,69 @@
+// What RFC 8489 says that a datagram's bytes mean. Claims use these definitions to judge the code,
+// so they share no function or constant with it, and must stay that way.
+import addr { Endpoint }
+import crc
+
+pub spec fn word(bytes: [u8], at: Int) -> u16 { bytes.be16(at) else 0 }
+
+// Where the attribute after the one at `at` begins.
+pub spec fn after(bytes: [u8], at: Int) -> Int { at + 4 + (word(bytes, at + 2) + 3) / 4 * 4 }
+
+pub spec fn has_header(bytes: [u8]) -> Bool {
+  bytes.size >= 20
+    and bytes[0] < 0x40
+    and word(bytes, 2) == bytes.size - 20
+    and bytes.size % 4 == 0
+    and bytes.be32(4) == 0x2112_a442
+}
+
+pub spec fn is_good_fingerprint(bytes: [u8], at: Int) -> Bool {
+  at >= 0
+    and at + 8 == bytes.size
+    and word(bytes, at + 2) == 4
+    and bytes.be32(at + 4) == crc.crc32_of(0, bytes[..at]) ^ 0x5354_554e
+}
+
+// Whether the bytes from `at` on are whole attributes, with no bad checksum among them.
+pub spec fn has_whole_attributes(bytes: [u8], at: Int) -> Bool {
+  decreases bytes.size - at
+
+  if at >= bytes.size { return at == bytes.size }
+  if word(bytes, at) == 0x8028 { return is_good_fingerprint(bytes, at) }
+  after(bytes, at) <= bytes.size and has_whole_attributes(bytes, after(bytes, at))
+}
+
+pub spec fn is_intact(bytes: [u8]) -> Bool { has_header(bytes) and has_whole_attributes(bytes, 20) }
+
+pub spec fn is_binding_request(bytes: [u8]) -> Bool {
+  is_intact(bytes) and word(bytes, 0) == 0x0001
+}
+
+pub spec fn has_same_id(a: [u8], b: [u8]) -> Bool {
+  a.size >= 20 and b.size >= 20 and a[8..20] == b[8..20]
+}
+
+// Whether the value of an XOR-MAPPED-ADDRESS that begins at `at` decodes to `endpoint`, with this
+// transaction identifier.
+pub spec fn decodes_to(bytes: [u8], at: Int, id: [u8], endpoint: Endpoint) -> Bool {
+  bytes.be16(at + 2) is some(port) and (port ^ 0x2112) == endpoint.port and match endpoint.address {
+    :v4(address) => bytes.be16(at) == 1
+      and bytes.be32(at + 4) is some(masked)
+      and (masked ^ 0x2112_a442) == address
+    :v6(high, low) => bytes.be16(at) == 2
+      and bytes.be64(at + 4) is some(masked_high)
+      and bytes.be64(at + 12) is some(masked_low)
+      and id.be32(0) is some(id_high)
+      and id.be64(4) is some(id_low)
+      and (masked_high ^ (0x2112_a442_0000_0000 | u64(id_high))) == high
+      and (masked_low ^ id_low) == low
+  }
+}
+
+// Whether `reply` is a success whose first attribute decodes to `source`.
+pub spec fn reflects(reply: [u8], source: Endpoint) -> Bool {
+  has_header(reply)
+    and word(reply, 0) == 0x0101
+    and word(reply, 20) == 0x0020
+    and word(reply, 22) == (if source.address is :v4(_) { 8 } else { 20 })
+    and decodes_to(reply, 24, reply[8..20], source)
+}
