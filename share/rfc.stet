@@ -38,6 +38,47 @@ pub spec fn is_binding_request(bytes: [u8]) -> Bool {
   is_intact(bytes) and word(bytes, 0) == 0x0001
 }
 
+// The value of the first attribute of this type, from `at` on.
+pub spec fn value_from(bytes: [u8], at: Int, type_number: u16) -> [u8]? {
+  decreases bytes.size - at
+
+  if at >= bytes.size { return none }
+  if word(bytes, at) == type_number { return bytes.slice(at + 4, at + 4 + word(bytes, at + 2)) }
+  value_from(bytes, after(bytes, at), type_number)
+}
+
+// Whether the request requires an attribute of this type, and it's neither one of RFC 8489's nor
+// CHANGE-REQUEST.
+pub spec fn requires_unknown(request: [u8], type_number: u16) -> Bool {
+  value_from(request, 20, type_number) is not none
+    and type_number < 0x8000
+    and type_number is not 0x01 | 0x03 | 0x06 | 0x08..=0x0a | 0x14 | 0x15 | 0x1c..=0x1e | 0x20
+}
+
+// These three read the request's CHANGE-REQUEST (RFC 5780, section 7.2).
+pub spec fn has_bad_change(request: [u8]) -> Bool {
+  value_from(request, 20, 0x0003) is some(value) and value.size != 4
+}
+
+pub spec fn wants_other_address(request: [u8]) -> Bool {
+  value_from(request, 20, 0x0003) is some(value) and value.size == 4 and (value[3] & 4) != 0
+}
+
+pub spec fn wants_other_port(request: [u8]) -> Bool {
+  value_from(request, 20, 0x0003) is some(value) and value.size == 4 and (value[3] & 2) != 0
+}
+
+// Whether `reply` is an error whose first attribute has the code 420, and whose second lists this
+// type as unknown.
+pub spec fn names_unknown(reply: [u8], type_number: u16) -> Bool {
+  list_at = after(reply, 20)
+  word(reply, 0) == 0x0111
+    and word(reply, 20) == 0x0009
+    and word(reply, 26) == 0x0414
+    and word(reply, list_at) == 0x000a
+    and any i in 0..word(reply, list_at + 2) / 2 { reply.be16(list_at + 4 + 2 * i) == type_number }
+}
+
 pub spec fn has_same_id(a: [u8], b: [u8]) -> Bool {
   a.size >= 20 and b.size >= 20 and a[8..20] == b[8..20]
 }

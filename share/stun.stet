@@ -42,8 +42,14 @@ pub data Attribute { type_number: u16, value: [u8] }
 
 pub data Message { type_number: u16, id: TransactionId, attributes: List<Attribute> }
 
+pub spec fn first_value(attributes: [Attribute], type_number: u16) -> [u8]? {
+  attributes.first_where(each => each.type_number == type_number)?.value
+}
+
 // Only the first attribute of a type counts.
 pub fn Message.value_of(self, wanted: AttributeType) -> [u8]? {
+  claim result == first_value(@attributes, wanted.number)
+
   @attributes.first_where(each => each.type_number == wanted.number)?.value
 }
 
@@ -57,6 +63,12 @@ pub table Malformed | message: Str {
 
 pub fn parse(datagram: [u8]) -> Message fails Malformed {
   claim succeeds == rfc.is_intact(datagram)
+  claim if succeeds {
+    every t: u16 {
+      first_value(result.attributes, t) == rfc.value_from(datagram, 20, t)
+    }
+  }
+
   claim if succeeds {
     result.type_number == rfc.word(datagram, 0)
       and result.id[..] == datagram[8..20]
@@ -80,12 +92,20 @@ pub fn parse(datagram: [u8]) -> Message fails Malformed {
 fn parse_attributes(datagram: [u8]) -> List<Attribute> fails Malformed {
   require datagram.size >= header_size and datagram.size % 4 == 0
   claim succeeds == rfc.has_whole_attributes(datagram, 20)
+  claim if succeeds {
+    every t: u16 { first_value(result, t) == rfc.value_from(datagram, 20, t) }
+  }
+
   claim if succeeds { 20 + 4 * result.size <= datagram.size }
 
   var attributes = List<Attribute>(), at = header_size
   while at < datagram.size {
     invariant 20 + 4 * attributes.size <= at <= datagram.size and at % 4 == 0
     invariant rfc.has_whole_attributes(datagram, at) == rfc.has_whole_attributes(datagram, 20)
+    invariant every t: u16 {
+      rfc.value_from(datagram, 20, t)
+        == (first_value(attributes, t) else rfc.value_from(datagram, at, t))
+    }
 
     value_end = at + 4 + datagram.load_be16(at + 2)
     if value_end > datagram.size { fail :attribute_overrun }
@@ -208,6 +228,7 @@ pub fn encode_error(code: ErrorCode) -> List<u8> {
 // Encodes the value of an UNKNOWN-ATTRIBUTES.
 pub fn encode_type_numbers(type_numbers: [u16]) -> List<u8> {
   claim result.size == 2 * type_numbers.size
+  claim every i in 0..type_numbers.size { result.be16(2 * i) == type_numbers[i] }
 
   var value = List<u8>()
   for type_number in type_numbers { value.put_be16(type_number) }

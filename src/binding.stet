@@ -5,17 +5,42 @@ import /share/stun { AttributeType, Message, MessageType }
 
 pub data Reply { bytes: List<u8>, from_other_port: Bool = false }
 
+spec fn is_refused(request: [u8], type_number: u16) -> Bool {
+  rfc.requires_unknown(request, type_number)
+    or (type_number == 3 and rfc.wants_other_address(request))
+}
+
+spec fn can_honor(request: [u8]) -> Bool {
+  not rfc.has_bad_change(request) and every t: u16 { not is_refused(request, t) }
+}
+
 // Returns none for anything but a binding request. Two servers that answered each other's replies
 // or errors would never stop.
 pub fn respond(datagram: [u8], source: Endpoint) -> Reply? {
   claim never panics
+
+  // Just the intact requests are answered, each with its own transaction identifier.
   claim (result is not none) == rfc.is_binding_request(datagram)
   claim if result is some(reply) {
     rfc.has_header(reply.bytes) and rfc.has_same_id(reply.bytes, datagram)
   }
 
+  // The reply has the request's source, or else it's an error that names just what was refused.
   claim if result is some(reply) {
-    rfc.reflects(reply.bytes, source) or rfc.word(reply.bytes, 0) == 0x0111
+    if can_honor(datagram) {
+      rfc.reflects(reply.bytes, source)
+    } else {
+      rfc.word(reply.bytes, 0) == 0x0111
+    }
+  }
+
+  claim if result is some(reply) {
+    every t: u16 { rfc.names_unknown(reply.bytes, t) == is_refused(datagram, t) }
+  }
+
+  // Only a success comes from the other port, and only on request.
+  claim if result is some(reply) {
+    reply.from_other_port == (can_honor(datagram) and rfc.wants_other_port(datagram))
   }
 
   // A forged request gains an attacker little.
@@ -35,6 +60,14 @@ pub fn respond(datagram: [u8], source: Endpoint) -> Reply? {
 // ascending order. It has no other address to answer from, and if it ignored a request for that,
 // the caller would think that its router lets in any host. RFC 5780 has it name CHANGE-REQUEST.
 fn refused_types(request: Message) -> List<u16> {
+  claim result.size <= request.attributes.size + 1
+    and (result.is_empty() or request.attributes.size > 0)
+  claim every t: u16 {
+    result.has(t)
+      == ((stun.first_value(request.attributes, t) is not none and stun.is_required_but_unknown(t))
+        or (t == 3 and request.change() is some(change) and change.other_address))
+  }
+
   var types = request.attributes.map(each => each.type_number).filter(stun.is_required_but_unknown)
   if request.change() is some(change) and change.other_address {
     types.push(AttributeType.change_request.number)
@@ -46,6 +79,11 @@ fn refused_types(request: Message) -> List<u16> {
 }
 
 fn name_refused(request: Message, types: [u16]) -> List<u8> {
+  require types.size <= 16_384  // A message has no room for more attributes.
+  claim rfc.has_header(result) and rfc.word(result, 0) == 0x0111 and result[8..20] == request.id[..]
+  claim every t: u16 { rfc.names_unknown(result, t) == types.has(t) }
+  claim result.size <= 60 + (2 * types.size + 3) / 4 * 4
+
   code = stun.attribute(AttributeType.error_code.number, stun.encode_error(:unknown_attribute))
   names = stun.attribute(AttributeType.unknown_attributes.number, stun.encode_type_numbers(types))
   encode_reply(request, :binding_error, code + names)
