@@ -1,4 +1,6 @@
 // A STUN server that tells each caller how its address looks from outside.
+must only panic explicitly
+
 import cli
 import error
 import io
@@ -7,6 +9,9 @@ import serving
 import sockets
 import tasks
 import ./binding
+
+// `answer` is the only way that anything is sent.
+claim never uses Datagrams.reply_from except [answer]
 
 // UDP can't carry more, so no request is dropped for its size.
 const max_datagram_size = 65_535
@@ -36,6 +41,15 @@ fn serve(socket: net.Socket, other: net.Socket) {
 }
 
 fn answer(socket: net.Socket, other: net.Socket, received: sockets.Received, datagram: [u8]) {
+  // A datagram gets at most one reply, which goes to its sender and is the one for that address.
+  claim Datagrams.reply_from.calls.size <= 1
+  claim before Datagrams.reply_from(_, to, _, bytes) {
+    to == received.sender
+      and to.endpoint() is some(address)
+      and binding.respond(datagram, address) is some(expected)
+      and bytes == expected.bytes
+  }
+
   source = received.sender.endpoint() else panic("a UDP sender has an IP address")
   reply = binding.respond(datagram, source) else return
 
