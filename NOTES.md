@@ -34,3 +34,9 @@
 - An error always comes from the port that was asked, so that the caller's router lets it in.
 - Only the first CHANGE-REQUEST counts. One that asks for another address gets error 420, which
   names it, and one that isn't four bytes long gets error 400.
+- The explanation ignores a reply that's damaged, is an error, answers no earlier request, or has an
+  identifier that was sent to two servers. It lists each one that it ignored.
+- It also ignores a reply that shows a private, link-local or loopback address, unless the `local`
+  line has a different one, since that reply may never have crossed a router.
+- Saved replies are from one socket, so they can't mix IPv4 with IPv6. An IPv4-mapped address counts
+  as IPv4. A `local` line has to come first, and one with 0.0.0.0 or :: counts as unknown.

@@ -203,6 +203,23 @@ pub fn encode_address(endpoint: Endpoint, id: TransactionId) -> List<u8> {
   value
 }
 
+// Returns none if the family is unknown, or the value's size isn't right for it.
+pub fn decode_address(value: [u8], id: TransactionId) -> Endpoint? {
+  family = try value.get(1)
+  port = (try value.be16(2)) ^ port_mask
+  if family == ipv4_family and value.size == 8 {
+    return Endpoint { address: :v4(value.load_be32(4) ^ magic_cookie), port }
+  }
+
+  if family != ipv6_family or value.size != 20 { return none }
+  (high_mask, low_mask) = ipv6_mask(id)
+  Endpoint { address: :v6(value.load_be64(4) ^ high_mask, value.load_be64(12) ^ low_mask), port }
+}
+
+pub proof fn an_address_reads_back(endpoint: Endpoint, id: TransactionId) {
+  claim decode_address(encode_address(endpoint, id), id) == endpoint
+}
+
 // Where a request wants its reply to come from (RFC 5780, section 7.2).
 pub data Change { other_address: Bool = false, other_port: Bool = false }
 

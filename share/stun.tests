@@ -77,3 +77,14 @@ test "a checksum has to be four bytes long, and last" {
     hex("8022 0000"),
   ])) fails :bad_fingerprint
 }
+
+test "addresses are decoded as in RFC 5769" {
+  expect decode_address(hex("0001a147 e112a643"), sample_id) == endpoint("192.0.2.1:32853")
+  expect decode_address(hex("0002a147 0113a9fa a5d3f179 bc25f4b5 bed2b9d9"), sample_id)
+    == endpoint("[2001:db8:1234:5678:11:2233:4455:6677]:32853")
+}
+
+test "an address needs a known family, and the size that goes with it" {
+  value = hex(each("", "0001", "0001a147", "0002a147 e112a643", "0003a147 e112a643"))
+  expect decode_address(value, sample_id) is none
+}

@@ -1,0 +1,115 @@
+// Reads the record of what one socket sent and received, which has a line for each datagram:
+//
+//     local 192.168.1.20:40000
+//     sent 198.51.100.1:3478 000100002112a442…
+//     received 198.51.100.1:3478 0101000c2112a442…
+import addr { Endpoint }
+import codec
+import /share/stun { MessageType, TransactionId }
+
+// A usable reply. `server` is where its request went, and `sender` is where it came from.
+pub data Reply { line: Int, server: Endpoint, sender: Endpoint, seen_as: Endpoint }
+
+pub data Ignored { line: Int, reason: Text }
+
+type Request { server: Endpoint, went_elsewhere_too: Bool = false }
+
+// The lists are in the order of the lines.
+pub type Saved {
+  pub readonly local: Endpoint? = none,
+  pub readonly replies: List<Reply> = [],
+  pub readonly ignored: List<Ignored> = [],
+  requests: Map<TransactionId, Request> = Map(),
+  is_ipv6: Bool? = none,  // This is none until a line has given an address.
+}
+
+pub fn Saved.new() -> Saved { Saved {} }
+
+// A mistake in the file, as opposed to a bad datagram that it records.
+pub table BadLine | message: LogLine {
+  unknown_form    | "expected `local ADDRESS:PORT`, `sent ADDRESS:PORT HEX` or `received ADDRESS:PORT HEX`"
+  bad_endpoint    | "expected an IP address and a port, such as 192.0.2.1:3478 or [2001:db8::1]:3478"
+  bad_hex         | "the datagram isn't in hex"
+  late_local      | "`local` can only come once, before any datagram"
+  mixed_families  | "IPv4 and IPv6 take different routes, so save them in different files"
+}
+
+pub fn Saved.add_line(edit self, line: Int, text: [u8]) fails BadLine {
+  (content, _comment) = text.cut('#')
+  words = (content.utf8() else fail :unknown_form).words().list()
+  match words {
+    [] => {}
+    ["local", address] => {
+      if @is_ipv6 is not none { fail :late_local }
+      local = @read_endpoint(address)
+      if local.address.scope() is not :unspecified { @local = local }
+    }
+    ["sent", address, ..] => @add_sent(@read_endpoint(address), read_hex(words[2..]))
+    ["received", address, ..] => @add_received(line, @read_endpoint(address), read_hex(words[2..]))
+    else => fail :unknown_form
+  }
+}
+
+fn Saved.read_endpoint(edit self, text: Str) -> Endpoint fails BadLine {
+  endpoint = unmapped(addr.parse_endpoint(text) else fail :bad_endpoint)
+  is_ipv6 = endpoint.address is :v6(_, _)
+  if @is_ipv6 is some(expected) and is_ipv6 != expected { fail :mixed_families }
+  @is_ipv6 = is_ipv6
+  endpoint
+}
+
+// One host mustn't pass for two because it's spelled in two ways.
+fn unmapped(endpoint: Endpoint) -> Endpoint {
+  Endpoint { ..endpoint, address: endpoint.address.unmapped() }
+}
+
+fn read_hex(groups: [Str]) -> List<u8> fails BadLine {
+  codec.from_hex(groups.join("")) else fail :bad_hex
+}
+
+fn Saved.add_sent(edit self, server: Endpoint, datagram: [u8]) {
+  message = stun.parse(datagram) catch _ { return }  // The socket may carry other traffic too.
+  if message.type_number != MessageType.binding_request.number { return }
+
+  edit request = @requests.get_or_insert(message.id, Request { server })
+  if request.server != server { request.went_elsewhere_too = true }
+}
+
+fn Saved.add_received(edit self, line: Int, sender: Endpoint, datagram: [u8]) {
+  reply = @read_reply(line, sender, datagram) catch e {
+    reason = match e {
+      stun.Malformed(malformed) => malformed.message
+      Unusable(unusable) => unusable.message
+    }
+
+    return @ignored.push(Ignored { line, reason })
+  }
+
+  @replies.push(reply)
+}
+
+table Unusable | message: Str {
+  not_success  | "it isn't a successful binding reply"
+  unrequested  | "it answers no earlier request"
+  ambiguous    | "its transaction identifier was sent to more than one server"
+  no_address   | "it has no valid XOR-MAPPED-ADDRESS"
+  maybe_inside | "the server saw a private address, so it may be on this side of the router"
+}
+
+fn Saved.read_reply(self, line: Int, sender: Endpoint, datagram: [u8]) -> Reply {
+  message = stun.parse(datagram)
+  if message.type_number != MessageType.binding_success.number { fail Unusable.not_success }
+  request = @requests.get(message.id) else fail Unusable.unrequested
+  if request.went_elsewhere_too { fail Unusable.ambiguous }
+
+  value = message.value_of(:xor_mapped_address) else fail Unusable.no_address
+  seen_as = unmapped(stun.decode_address(value, message.id) else fail Unusable.no_address)
+  if may_be_inside(seen_as, @local) { fail Unusable.maybe_inside }
+  Reply { line, server: request.server, sender, seen_as }
+}
+
+// A server that sees the device's own private address says nothing about its router.
+fn may_be_inside(seen_as: Endpoint, local: Endpoint?) -> Bool {
+  is_private = seen_as.address.scope() is :private | :link_local | :loopback
+  is_private and (local is none or local == seen_as)
+}

@@ -1,0 +1,75 @@
+import /share/samples { endpoint, message, rfc_reply, rfc_request }
+import ./script { exchange, load, other_host, other_port, public, received, sent, server }
+
+// Returns why the last line, which has the only reply, was ignored.
+fn reason_for(lines: [Text]) -> Text {
+  result = load(lines)
+  expect result.replies.is_empty() and result.ignored.map(each => each.line) == [lines.size]
+  result.ignored[0].reason
+}
+
+test "the samples of RFC 5769 are read" {
+  result = load([
+    "# a comment",
+    "",
+    "local 10.0.0.2:5000  # another",
+    "sent {server} {codec.hex(rfc_request())}",
+    "received\t{other_port} 01 01 {codec.hex(rfc_reply()[2..]).upper_ascii()}",
+  ])
+  expect result.local == endpoint("10.0.0.2:5000")
+  expect result.replies == [
+    Reply {
+      line: 5,
+      server: endpoint(server),
+      sender: endpoint(other_port),
+      seen_as: endpoint("192.0.2.1:32853"),
+    },
+  ]
+}
+
+test "replies are matched by identifier, even if they're late or a request was repeated" {
+  result = load([
+    sent(1, server),
+    sent(2, other_host),
+    sent(1, server),
+    "sent {server} ff",
+    received(2, other_host, public),
+    received(1, server, public),
+  ])
+  expect result.replies.map(reply => reply.server) == [endpoint(other_host), endpoint(server)]
+}
+
+test "a reply that can't be relied on is ignored, with the reason" {
+  asked = "sent {server} {codec.hex(rfc_request())}"
+  var damaged = rfc_reply()
+  damaged[45] ^= 1
+  expect reason_for([asked, "received {server} {codec.hex(damaged)}"]).contains("checksum")
+  expect reason_for([asked, "received {server}"]).contains("STUN header")
+  expect reason_for([asked, "received {server} {codec.hex(message("0111"))}"])
+    .contains("successful")
+  expect reason_for([asked, "received {server} {codec.hex(message("0101"))}"])
+    .contains("XOR-MAPPED")
+  expect reason_for([sent(1, server), received(2, server, public)]).contains("no earlier request")
+  expect reason_for([sent(1, server), sent(1, other_port), received(1, server, public)])
+    .contains("more than one server")
+}
+
+test "a private address only counts if it's known not to be the device's own" {
+  inside = each("192.168.1.20:40000", "127.0.0.1:40000", "169.254.1.1:40000")
+  local = each("", "local 0.0.0.0:40000", "local {inside}")
+  expect reason_for([local, sent(1, server), received(1, server, inside)]).contains("this side")
+  expect load(["local 10.0.0.2:5000", exchange(1, server, inside)]).replies.size == 1
+}
+
+test "an IPv4-mapped address is the same as the plain one" {
+  mapped = load([exchange(1, "[::ffff:198.51.100.1]:3478", "[::ffff:203.0.113.7]:62001")])
+  expect mapped.replies == load([exchange(1, server, public)]).replies
+}
+
+test "a mistake in the file is refused" {
+  expect load([each("got {server} 00", "sent", "local {server} 00")]) fails :unknown_form
+  expect load([each("sent example.com:3478 00", "local 10.0.0.2")]) fails :bad_endpoint
+  expect load(["received {server} {each("0", "0g")}"]) fails :bad_hex
+  expect load([each(sent(1, server), "local {public}"), "local {public}"]) fails :late_local
+  expect load([sent(1, server), sent(2, "[2001:db8::1]:3478")]) fails :mixed_families
+}
