@@ -1,20 +1,77 @@
 // Puts what the saved replies show into words.
+import addr { Endpoint }
+import ./router { Behavior, Finding, Objection }
 import ./saved { Saved }
 
-pub fn explain(record: Saved) -> Text {
-  var lines = public_address(record)
-  for each in record.ignored { lines.push("Ignored line {each.line}: {each.reason}.") }
-
-  lines.join("\n") + "\n"
+// A heading, and the lines that are indented below it.
+fn section(heading: Str, details: [Text] = []) -> Text {
+  "{heading}\n" + details.map(detail => "  {detail}\n").join("")
 }
 
-fn public_address(record: Saved) -> List<Text> {
-  match Set.of(record.replies.map(reply => reply.seen_as)).keys() {
-    [] => ["Public address: undetermined", "  There's no usable reply."]
-    [only] => ["Public address: {only}"]
-    several => [
-      "Public address: varies",
-      "  The servers saw {several.map(each => "{each}").join(", ")}.",
-    ]
+pub fn explain(record: Saved) -> Text {
+  addresses = Set.of(record.replies.map(reply => reply.seen_as)).keys()
+  var text = public_address(addresses) + translation(record) + mapping(record, addresses.size > 1)
+  for each in record.ignored { text.add("Ignored line {each.line}: {each.reason}.\n") }
+
+  text
+}
+
+fn public_address(addresses: [Endpoint]) -> Text {
+  match addresses {
+    [] => section("Public address: undetermined", ["There's no usable reply."])
+    [only] => section("Public address: {only}")
+    else => section("Public address: varies", addresses.map(each => "{each}"))
   }
+}
+
+fn translation(record: Saved) -> Text {
+  detail = if record.local is some(own) {
+    "The device's own address is {own}."
+  } else {
+    "No `local` line gives the device's own address."
+  }
+
+  section("Translation: {router.translation(record.local, record.replies).name}", [detail])
+}
+
+fn mapping(record: Saved, has_varied: Bool) -> Text {
+  finding = router.mapping(record.replies)
+  var details = findings(finding, "server")
+  if finding.possible().is_empty() {
+    details.push("No router behaves like this. The replies may be from more than one socket.")
+  } else if has_varied and finding.objections.is_empty() {
+    details.push("The router may have forgotten one public address before it chose the next.")
+    details.push("To learn more, ask one server, then another, and then the first again.")
+  } else if finding.answer(:port) is :undetermined {
+    details.push(
+      "To learn more, ask a server at one port, then at the other, and then at the first."
+    )
+  } else if finding.answer(:address) is :undetermined {
+    details.push("To learn more, ask one IP address, then another, and then the first again.")
+  }
+
+  section("Mapping (the public address that a server sees): {verdict(finding)}", details)
+}
+
+fn verdict(finding: Finding) -> Str { finding.verdict()?.title else "undetermined" }
+
+fn findings(finding: Finding, other_end: Str) -> List<Text> {
+  var lines: List<Text> = [
+    "Depends on the {other_end}'s port: {finding.answer(:port).name}",
+    "Depends on the {other_end}'s IP address: {finding.answer(:address).name}",
+  ]
+  for behavior, objection in finding.objections { lines.push(ruled_out(behavior, objection)) }
+
+  lines
+}
+
+fn ruled_out(behavior: Behavior, objection: Objection) -> Text {
+  reason = match objection {
+    :one_mapping(a, b) =>
+      "{a.server} and {b.server} saw the same address (lines {a.line} and {b.line})"
+    :two_mappings(a, b, c) =>
+      "{a.seen_as} and {b.seen_as} were in use at once (lines {a.line}, {b.line} and {c.line})"
+  }
+
+  "It isn't {behavior.title}: {reason}."
 }

@@ -1,0 +1,58 @@
+import /share/samples { endpoint }
+import ./script { exchange, load, other_host, other_port, public, server }
+
+const second = "203.0.113.7:62002"
+const third = "203.0.113.7:62003"
+
+// Each pair is a server, and the address that it saw.
+fn mapping_of(seen: [(Str, Str)]) -> Finding {
+  mapping(load(List.filled_by(seen.size, i => exchange(u8(i), seen[i].0, seen[i].1))).replies)
+}
+
+fn answers(finding: Finding) -> (Answer, Answer, Behavior?) {
+  (finding.answer(:port), finding.answer(:address), finding.verdict())
+}
+
+const nothing_known: (Answer, Answer, Behavior?) = (:undetermined, :undetermined, none)
+
+test "no replies, or those of one server, settle nothing about mapping" {
+  expect answers(mapping_of([])) == nothing_known
+  expect answers(mapping_of([(server, public), (server, each(public, second))])) == nothing_known
+}
+
+test "one address for two ports leaves open what another host would see" {
+  expect answers(mapping_of([(server, public), (other_port, public)])) == (:no, :undetermined, none)
+}
+
+test "one address for two hosts is endpoint-independent" {
+  expect answers(mapping_of([(server, public), (other_host, public)])) == (:no, :no, :independent)
+}
+
+test "a second address settles nothing until the first comes back" {
+  expect answers(mapping_of([(server, public), (other_port, second)])) == nothing_known
+  expect answers(mapping_of([(server, public), (other_port, second), (server, third)]))
+    == nothing_known
+  expect answers(mapping_of([(server, public), (other_port, second), (server, public)]))
+    == (:yes, :yes, :by_address_and_port)
+}
+
+test "address-dependent mapping takes two hosts and two ports to show" {
+  expect answers(mapping_of([(server, public), (other_host, second), (server, public)]))
+    == (:undetermined, :yes, none)
+  expect answers(mapping_of([(server, public), (other_host, second), (other_port, public)]))
+    == (:no, :yes, :by_address)
+}
+
+test "replies that contradict each other settle nothing" {
+  finding =
+    mapping_of([(server, public), (other_port, second), (server, public), (other_host, public)])
+  expect finding.possible().is_empty() and answers(finding) == nothing_known
+}
+
+test "translation needs the device's own address, and a reply" {
+  replies = load([exchange(1, server, public)]).replies
+  expect translation(endpoint(public), replies) == :no
+  expect translation(endpoint(each("10.0.0.2:62001", second)), replies) == :yes
+  expect translation(none, replies) == :undetermined
+  expect translation(endpoint(public), []) == :undetermined
+}
