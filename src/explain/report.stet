@@ -10,7 +10,10 @@ fn section(heading: Str, details: [Text] = []) -> Text {
 
 pub fn explain(record: Saved) -> Text {
   addresses = Set.of(record.replies.map(reply => reply.seen_as)).keys()
-  var text = public_address(addresses) + translation(record) + mapping(record, addresses.size > 1)
+  var text = public_address(addresses)
+    + translation(record)
+    + mapping(record, addresses.size > 1)
+    + filtering(record)
   for each in record.ignored { text.add("Ignored line {each.line}: {each.reason}.\n") }
 
   text
@@ -53,6 +56,24 @@ fn mapping(record: Saved, has_varied: Bool) -> Text {
   section("Mapping (the public address that a server sees): {verdict(finding)}", details)
 }
 
+fn filtering(record: Saved) -> Text {
+  finding = router.filtering(record.contacts, record.replies)
+  var details = findings(finding, "sender")
+  unanswered = record.unanswered_changes()
+  if finding.verdict() is none and unanswered > 0 {
+    details.push(
+      "{unanswered.with_noun("request", "requests")} for a reply from another port or address got none."
+    )
+    details.push("That suggests filtering, but a lost datagram would look the same.")
+  } else if finding.answer(:port) is :undetermined {
+    details.push("To learn more, ask for a reply from a port before you send anything to it.")
+  } else if finding.answer(:address) is :undetermined {
+    details.push("To learn more, ask a server that can reply from a second IP address.")
+  }
+
+  section("Filtering (whose datagrams are let in): {verdict(finding)}", details)
+}
+
 fn verdict(finding: Finding) -> Str { finding.verdict()?.title else "undetermined" }
 
 fn findings(finding: Finding, other_end: Str) -> List<Text> {
@@ -71,6 +92,7 @@ fn ruled_out(behavior: Behavior, objection: Objection) -> Text {
       "{a.server} and {b.server} saw the same address (lines {a.line} and {b.line})"
     :two_mappings(a, b, c) =>
       "{a.seen_as} and {b.seen_as} were in use at once (lines {a.line}, {b.line} and {c.line})"
+    :uninvited(reply) => "{reply.sender} was let in before it was contacted (line {reply.line})"
   }
 
   "It isn't {behavior.title}: {reason}."

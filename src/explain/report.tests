@@ -1,4 +1,4 @@
-import ./script { exchange, load, other_port, public, server }
+import ./script { exchange, load, other_port, public, received, sent, server }
 
 test "an empty file leaves everything undetermined" {
   expect explain(load([])) == """
@@ -10,6 +10,10 @@ test "an empty file leaves everything undetermined" {
       Depends on the server's port: undetermined
       Depends on the server's IP address: undetermined
       To learn more, ask a server at one port, then at the other, and then at the first.
+    Filtering (whose datagrams are let in): undetermined
+      Depends on the sender's port: undetermined
+      Depends on the sender's IP address: undetermined
+      To learn more, ask for a reply from a port before you send anything to it.
 
     """
 }
@@ -32,6 +36,10 @@ test "a router with a public address for each port is explained" {
       Depends on the server's IP address: yes
       It isn't endpoint-independent: 203.0.113.7:62001 and 203.0.113.7:5 were in use at once (lines 3, 5 and 7).
       It isn't address-dependent: 203.0.113.7:62001 and 203.0.113.7:5 were in use at once (lines 3, 5 and 7).
+    Filtering (whose datagrams are let in): undetermined
+      Depends on the sender's port: undetermined
+      Depends on the sender's IP address: undetermined
+      To learn more, ask for a reply from a port before you send anything to it.
 
     """
 }
@@ -42,4 +50,35 @@ test "an undetermined mapping says what's missing" {
   expect explain(load([first, changed])).contains("may have forgotten")
   expect explain(load([first, exchange(2, other_port, public)])).contains("ask one IP address")
   expect explain(load([first, changed, exchange(3, server, public)])).contains("No router behaves")
+}
+
+const change_port = "0003 0004 00000002"
+
+test "a reply from the other port is explained" {
+  expect explain(load([sent(1, server, change_port), received(1, other_port, public)]))
+    .ends_with("""
+      Filtering (whose datagrams are let in): undetermined
+        Depends on the sender's port: no
+        Depends on the sender's IP address: undetermined
+        It isn't address-and-port-dependent: 198.51.100.1:3479 was let in before it was contacted (line 2).
+        To learn more, ask a server that can reply from a second IP address.
+
+      """)
+}
+
+test "silence is reported, and settles nothing" {
+  record = load([
+    exchange(1, server, public),
+    sent(2, server, change_port),
+    sent(3, server, change_port),
+    sent(4, server),
+  ])
+  expect explain(record).ends_with("""
+    Filtering (whose datagrams are let in): undetermined
+      Depends on the sender's port: undetermined
+      Depends on the sender's IP address: undetermined
+      2 requests for a reply from another port or address got none.
+      That suggests filtering, but a lost datagram would look the same.
+
+    """)
 }

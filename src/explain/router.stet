@@ -1,6 +1,6 @@
 // Works out how a router behaves, by ruling out each behavior that the replies contradict.
 import addr { Addr, Endpoint }
-import ./saved { Reply }
+import ./saved { Contact, Reply }
 
 // The classes of RFC 4787, by what a router takes notice of in the other end's address.
 pub table Behavior    | heeds_address: Bool | heeds_port: Bool | title: Str {
@@ -23,6 +23,7 @@ fn Behavior.group_of(self, remote: Endpoint) -> Group {
 pub type Objection =
   | one_mapping(Reply, Reply)          // Two groups of servers saw one public address.
   | two_mappings(Reply, Reply, Reply)  // One group saw an address, then another, then the first.
+  | uninvited(Reply)                   // The device had sent nothing to the sender's group.
 
 // What's known about one side of a router: the objection to each behavior that's ruled out.
 pub data Finding { objections: Map<Behavior, Objection> }
@@ -95,6 +96,32 @@ fn split_mapping(behavior: Behavior, replies: [Reply]) -> Objection? {
 
     latest[group] = reply
     latest_with[(group, reply.seen_as)] = reply
+  }
+
+  none
+}
+
+// Finds whose datagrams the router lets in. Only a reply that arrived counts, since one that the
+// router stopped looks the same as one that was lost.
+pub fn filtering(contacts: [Contact], replies: [Reply]) -> Finding {
+  var objections = Map<Behavior, Objection>()
+  for behavior in Behavior.all {
+    objections[behavior] = uninvited_reply(behavior, contacts, replies) else continue
+  }
+
+  Finding { objections }
+}
+
+fn uninvited_reply(behavior: Behavior, contacts: [Contact], replies: [Reply]) -> Objection? {
+  var opened_at = Map<Group, Int>()
+  for contact in contacts {
+    edit line = opened_at.get_or_insert(behavior.group_of(contact.to), contact.line)
+    line = min(line, contact.line)
+  }
+
+  for reply in replies {
+    was_invited = opened_at.get(behavior.group_of(reply.sender)) is some(line) and line < reply.line
+    if not was_invited { return :uninvited(reply) }
   }
 
   none

@@ -1,5 +1,5 @@
 import /share/samples { endpoint }
-import ./script { exchange, load, other_host, other_port, public, server }
+import ./script { exchange, load, other_host, other_port, public, received, sent, server }
 
 const second = "203.0.113.7:62002"
 const third = "203.0.113.7:62003"
@@ -55,4 +55,29 @@ test "translation needs the device's own address, and a reply" {
   expect translation(endpoint(each("10.0.0.2:62001", second)), replies) == :yes
   expect translation(none, replies) == :undetermined
   expect translation(endpoint(public), []) == :undetermined
+}
+
+fn filtering_of(lines: [Text]) -> (Answer, Answer, Behavior?) {
+  record = load(lines)
+  answers(filtering(record.contacts, record.replies))
+}
+
+test "a reply from a port or a host that wasn't contacted shows that it's let in" {
+  expect filtering_of([sent(1, server), received(1, other_port, public)])
+    == (:no, :undetermined, none)
+  expect filtering_of([sent(1, server), received(1, other_host, public)])
+    == (:no, :no, :independent)
+}
+
+test "a reply from the port that was asked says nothing about filtering" {
+  expect filtering_of([sent(1, server, "0003 0004 00000002"), received(1, server, public)])
+    == nothing_known
+}
+
+test "any earlier datagram to the sender spoils the test of filtering, and a later one doesn't" {
+  contact = each(sent(2, other_port), "sent {other_port} ff")
+  reply = received(1, other_port, public)
+  expect filtering_of([contact, sent(1, server), reply]) == nothing_known
+  expect filtering_of([sent(1, server), contact, reply]) == nothing_known
+  expect filtering_of([sent(1, server), reply, contact]) == (:no, :undetermined, none)
 }

@@ -10,13 +10,22 @@ import /share/stun { MessageType, TransactionId }
 // A usable reply. `server` is where its request went, and `sender` is where it came from.
 pub data Reply { line: Int, server: Endpoint, sender: Endpoint, seen_as: Endpoint }
 
+// Any datagram that the socket sent, since each one opens the router to its destination.
+pub data Contact { line: Int, to: Endpoint }
+
 pub data Ignored { line: Int, reason: Text }
 
-type Request { server: Endpoint, went_elsewhere_too: Bool = false }
+type Request {
+  server: Endpoint,
+  wants_change: Bool,
+  went_elsewhere_too: Bool = false,
+  is_answered: Bool = false,
+}
 
 // The lists are in the order of the lines.
 pub type Saved {
   pub readonly local: Endpoint? = none,
+  pub readonly contacts: List<Contact> = [],
   pub readonly replies: List<Reply> = [],
   pub readonly ignored: List<Ignored> = [],
   requests: Map<TransactionId, Request> = Map(),
@@ -24,6 +33,11 @@ pub type Saved {
 }
 
 pub fn Saved.new() -> Saved { Saved {} }
+
+// Counts the requests for a reply from another port or address that got nothing back.
+pub fn Saved.unanswered_changes(self) -> Int {
+  @requests.count((_, request) => request.wants_change and not request.is_answered)
+}
 
 // A mistake in the file, as opposed to a bad datagram that it records.
 pub table BadLine | message: LogLine {
@@ -44,7 +58,7 @@ pub fn Saved.add_line(edit self, line: Int, text: [u8]) fails BadLine {
       local = @read_endpoint(address)
       if local.address.scope() is not :unspecified { @local = local }
     }
-    ["sent", address, ..] => @add_sent(@read_endpoint(address), read_hex(words[2..]))
+    ["sent", address, ..] => @add_sent(line, @read_endpoint(address), read_hex(words[2..]))
     ["received", address, ..] => @add_received(line, @read_endpoint(address), read_hex(words[2..]))
     else => fail :unknown_form
   }
@@ -67,11 +81,13 @@ fn read_hex(groups: [Str]) -> List<u8> fails BadLine {
   codec.from_hex(groups.join("")) else fail :bad_hex
 }
 
-fn Saved.add_sent(edit self, server: Endpoint, datagram: [u8]) {
+fn Saved.add_sent(edit self, line: Int, server: Endpoint, datagram: [u8]) {
+  @contacts.push(Contact { line, to: server })
   message = stun.parse(datagram) catch _ { return }  // The socket may carry other traffic too.
   if message.type_number != MessageType.binding_request.number { return }
 
-  edit request = @requests.get_or_insert(message.id, Request { server })
+  wants_change = message.change() is some(change) and (change.other_port or change.other_address)
+  edit request = @requests.get_or_insert(message.id, Request { server, wants_change })
   if request.server != server { request.went_elsewhere_too = true }
 }
 
@@ -96,10 +112,11 @@ table Unusable | message: Str {
   maybe_inside | "the server saw a private address, so it may be on this side of the router"
 }
 
-fn Saved.read_reply(self, line: Int, sender: Endpoint, datagram: [u8]) -> Reply {
+fn Saved.read_reply(edit self, line: Int, sender: Endpoint, datagram: [u8]) -> Reply {
   message = stun.parse(datagram)
+  edit request = @requests.get(message.id) else fail Unusable.unrequested
+  request.is_answered = true
   if message.type_number != MessageType.binding_success.number { fail Unusable.not_success }
-  request = @requests.get(message.id) else fail Unusable.unrequested
   if request.went_elsewhere_too { fail Unusable.ambiguous }
 
   value = message.value_of(:xor_mapped_address) else fail Unusable.no_address
