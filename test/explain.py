@@ -1,0 +1,55 @@
+#!/usr/bin/env python3
+"""Explains the built server's real replies, and then a very long file."""
+import os
+import socket
+import struct
+import subprocess
+import sys
+from pathlib import Path
+
+PORTS = [str(int(os.environ["PORT"]) + i) for i in range(2)]
+CALLER = Path(__file__).resolve().parent.parent / "examples" / "save_replies.py"
+
+
+def explain(text):
+    Path("replies.txt").write_text(text)
+    command = [os.path.join(os.environ["BIN"], "explain"), "replies.txt"]
+    return subprocess.check_output(command, text=True, timeout=50)
+
+
+def save_real_replies():
+    arguments = ["--host", "127.0.0.1", "--port", PORTS[0], "--other-port", PORTS[1]]
+    with subprocess.Popen([os.environ["PROGRAM"], *arguments], stdout=subprocess.PIPE) as server:
+        try:
+            assert server.stdout.readline().startswith(b"listening")
+            return subprocess.check_output([sys.executable, CALLER, "127.0.0.1", *PORTS], text=True)
+        finally:
+            server.terminate()
+
+
+# There's no router on loopback, so these replies can't say anything about one.
+saved = save_real_replies()
+report = explain(saved)
+assert report.startswith("Public address: undetermined") and "this side of the router" in report
+
+# With another address for the device, they're what a permissive router would have let through.
+local, rest = saved.split("\n", 1)
+report = explain("local 192.168.1.20:40000\n" + rest)
+assert report.startswith(f"Public address: {local.split()[1]}\nTranslation: yes\n"), report
+assert "server's port: no" in report and "sender's port: no" in report, report
+assert "server's IP address: undetermined" in report and "Ignored" not in report, report
+
+
+def exchange(number):
+    """Each number has its own identifier, server and public address."""
+    server = f"{socket.inet_ntoa(struct.pack('>I', 0x0B000000 + number))}:3478"
+    header = f"2112a442{number:024x}"
+    address = f"002000080001{5000 ^ 0x2112:04x}{(0x0C000000 + number) ^ 0x2112A442:08x}"
+    return f"sent {server} 00010000{header}\nreceived {server} 0101000c{header}{address}\n"
+
+
+# Nothing is settled until the last line, so every search has to go through the whole file.
+count = 200_000
+report = explain("".join(exchange(number) for number in [*range(count), 0]))
+assert f"(lines 2, {2 * count} and {2 * count + 2})" in report
+assert "server's port: undetermined" in report and "server's IP address: yes" in report
