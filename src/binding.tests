@@ -78,3 +78,21 @@ test "a change of the wrong size is a bad request" {
     request(each("0003 0000", "0003 0003 00000002", "0003 0008 00000002 00000002"))
   ) == message("0111", "0009 000f 00000400 42616420 52657175 65737400")
 }
+
+// The claims don't cover the checksum or the padding of a reply.
+test "every reply is intact, and isn't itself answered" (
+  attributes: List<(u16, List<u8>)>,
+  id: stun.TransactionId,
+  has_fingerprint: Bool,
+  source: Endpoint,
+) {
+  body = attributes.flat_map(((type_number, value)) => stun.attribute(type_number, value))
+  reply = respond(stun.encode(:binding_request, id, body, has_fingerprint), source) else {
+    expect attributes.any(((type_number, _)) => type_number == 0x8028)
+    return
+  }
+
+  parsed = stun.parse(reply.bytes)
+  expect parsed.id == id and (parsed.value_of(:fingerprint) is not none) == has_fingerprint
+  expect respond(reply.bytes, source) is none
+}

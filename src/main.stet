@@ -10,8 +10,8 @@ import sockets
 import tasks
 import ./binding
 
-// `answer` is the only way that anything is sent.
-claim never uses Datagrams.reply_from except [answer]
+// Only `answer` replies, and the limits in package.stet allow no other way to send.
+claim never uses Udp.reply except [answer]
 
 // UDP can't carry more, so no request is dropped for its size.
 const max_datagram_size = 65_535
