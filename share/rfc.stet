@@ -47,6 +47,8 @@ pub spec fn value_from(bytes: [u8], at: Int, type_number: u16) -> [u8]? {
   value_from(bytes, after(bytes, at), type_number)
 }
 
+pub spec fn has_fingerprint(bytes: [u8]) -> Bool { value_from(bytes, 20, 0x8028) is not none }
+
 // Whether the request requires an attribute of this type, and it's neither one of RFC 8489's nor
 // CHANGE-REQUEST.
 pub spec fn requires_unknown(request: [u8], type_number: u16) -> Bool {
@@ -68,13 +70,19 @@ pub spec fn wants_other_port(request: [u8]) -> Bool {
   value_from(request, 20, 0x0003) is some(value) and value.size == 4 and (value[3] & 2) != 0
 }
 
-// Whether `reply` is an error whose first attribute has the code 420, and whose second lists this
-// type as unknown.
-pub spec fn names_unknown(reply: [u8], type_number: u16) -> Bool {
-  list_at = after(reply, 20)
+// Whether `reply` is an error whose first attribute has this code.
+pub spec fn is_error(reply: [u8], code: Int) -> Bool {
   word(reply, 0) == 0x0111
     and word(reply, 20) == 0x0009
-    and word(reply, 26) == 0x0414
+    and word(reply, 22) >= 4
+    and word(reply, 24) == 0
+    and word(reply, 26) == code / 100 * 256 + code % 100
+}
+
+// Whether `reply` is error 420, and its second attribute lists this type as unknown.
+pub spec fn names_unknown(reply: [u8], type_number: u16) -> Bool {
+  list_at = after(reply, 20)
+  is_error(reply, 420)
     and word(reply, list_at) == 0x000a
     and any i in 0..word(reply, list_at + 2) / 2 { reply.be16(list_at + 4 + 2 * i) == type_number }
 }

@@ -132,6 +132,30 @@ fn ends_with_fingerprint(datagram: [u8], at: Size) -> Bool {
     and datagram.load_be32(at + 4) == checksum(datagram[..at])
 }
 
+// Whether encoded attributes are whole from `at` on, and none of them is a checksum.
+pub spec fn are_whole(attributes: [u8], at: Int) -> Bool {
+  decreases attributes.size - at
+
+  if at >= attributes.size { return at == attributes.size }
+  rfc.word(attributes, at) != 0x8028 and are_whole(attributes, rfc.after(attributes, at))
+}
+
+// Such attributes make no difference to what's found after them.
+proof fn whole_attributes_are_skipped(bytes: [u8], attributes: [u8], at: Int) {
+  require 0 <= at and are_whole(attributes, at)
+  require 20 + attributes.size <= bytes.size and bytes[20..20 + attributes.size] == attributes
+  decreases attributes.size - at
+
+  spec end = 20 + attributes.size
+  claim at <= attributes.size and (attributes.size - at) % 4 == 0
+  claim rfc.has_whole_attributes(bytes, 20 + at) == rfc.has_whole_attributes(bytes, end)
+  claim rfc.value_from(bytes, 20 + at, 0x8028) == rfc.value_from(bytes, end, 0x8028)
+
+  if at < attributes.size {
+    whole_attributes_are_skipped(bytes, attributes, rfc.after(attributes, at))
+  }
+}
+
 // Builds a message from attributes that are already encoded.
 pub fn encode(
   message_type: MessageType,
@@ -144,6 +168,9 @@ pub fn encode(
   claim if attributes.size % 4 == 0 { rfc.has_header(result) }
   claim rfc.word(result, 0) == message_type.number and result[8..20] == id[..]
   claim result[20..20 + attributes.size] == attributes
+  claim if are_whole(attributes, 0) {
+    rfc.is_intact(result) and rfc.has_fingerprint(result) == has_fingerprint
+  }
 
   var bytes = List<u8>()
   bytes.put_be16(message_type.number)
@@ -155,6 +182,7 @@ pub fn encode(
     bytes.append(attribute(AttributeType.fingerprint.number, checksum(bytes).be_bytes()))
   }
 
+  proof if are_whole(attributes, 0) { whole_attributes_are_skipped(bytes, attributes, 0) }
   bytes
 }
 

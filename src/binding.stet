@@ -21,16 +21,24 @@ pub fn respond(datagram: [u8], source: Endpoint) -> Reply? {
 
   // Just the intact requests are answered, each with its own transaction identifier.
   claim (result is not none) == rfc.is_binding_request(datagram)
+  claim if result is some(reply) { rfc.has_same_id(reply.bytes, datagram) }
+
+  // The reply is intact too, and it has a checksum just if the request has one.
   claim if result is some(reply) {
-    rfc.has_header(reply.bytes) and rfc.has_same_id(reply.bytes, datagram)
+    rfc.is_intact(reply.bytes) and rfc.has_fingerprint(reply.bytes) == rfc.has_fingerprint(datagram)
   }
+
+  // Two servers can't be made to answer each other.
+  claim if result is some(reply) { not rfc.is_binding_request(reply.bytes) }
 
   // The reply has the request's source, or else it's an error that names just what was refused.
   claim if result is some(reply) {
     if can_honor(datagram) {
       rfc.reflects(reply.bytes, source)
+    } else if any t: u16 { is_refused(datagram, t) } {
+      rfc.is_error(reply.bytes, 420)
     } else {
-      rfc.word(reply.bytes, 0) == 0x0111
+      rfc.is_error(reply.bytes, 400)
     }
   }
 
@@ -78,9 +86,15 @@ fn refused_types(request: Message) -> List<u16> {
   types
 }
 
+spec fn is_reply_to(reply: [u8], request: Message) -> Bool {
+  rfc.is_intact(reply)
+    and reply[8..20] == request.id[..]
+    and rfc.has_fingerprint(reply) == (stun.first_value(request.attributes, 0x8028) is not none)
+}
+
 fn name_refused(request: Message, types: [u16]) -> List<u8> {
   require types.size <= 16_384  // A message has no room for more attributes.
-  claim rfc.has_header(result) and rfc.word(result, 0) == 0x0111 and result[8..20] == request.id[..]
+  claim is_reply_to(result, request) and rfc.is_error(result, 420)
   claim every t: u16 { rfc.names_unknown(result, t) == types.has(t) }
   claim result.size <= 60 + (2 * types.size + 3) / 4 * 4
 
@@ -90,12 +104,15 @@ fn name_refused(request: Message, types: [u16]) -> List<u8> {
 }
 
 fn bad_request(request: Message) -> List<u8> {
+  claim is_reply_to(result, request) and rfc.is_error(result, 400) and result.size <= 48
+  claim every t: u16 { not rfc.names_unknown(result, t) }
+
   code = stun.attribute(AttributeType.error_code.number, stun.encode_error(:bad_request))
   encode_reply(request, :binding_error, code)
 }
 
 fn reflect(request: Message, source: Endpoint) -> List<u8> {
-  claim rfc.reflects(result, source) and result[8..20] == request.id[..] and result.size <= 52
+  claim is_reply_to(result, request) and rfc.reflects(result, source) and result.size <= 52
 
   address = stun.encode_address(source, request.id)
   attributes = stun.attribute(AttributeType.xor_mapped_address.number, address)

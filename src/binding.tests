@@ -79,7 +79,6 @@ test "a change of the wrong size is a bad request" {
   ) == message("0111", "0009 000f 00000400 42616420 52657175 65737400")
 }
 
-// The claims don't cover the checksum or the padding of a reply.
 test "every reply is intact, and isn't itself answered" (
   attributes: List<(u16, List<u8>)>,
   id: stun.TransactionId,
