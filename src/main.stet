@@ -8,10 +8,13 @@ import net
 import serving
 import sockets
 import tasks
+import /share/rfc
 import ./binding
 
 // Only `answer` replies, and the limits in package.stet allow no other way to send.
 claim never uses Udp.reply except [answer]
+claim never uses answer except [serve]
+claim never uses serve except [serve_both]
 
 // UDP can't carry more, so no request is dropped for its size.
 const max_datagram_size = 65_535
@@ -27,6 +30,23 @@ data Options is cli.Cli {
 
 // Answers what arrives at `socket`. Returns when it's canceled, or if the socket fails.
 fn serve(socket: net.Socket, other: net.Socket) {
+  // Each datagram is received whole, and is answered before the next is received.
+  claim before Datagrams.receive(from, into, limit) {
+    identical(from, socket) and into.is_empty() and limit >= 65_535
+  }
+
+  claim answer.calls.size == Datagrams.receive.calls.count(call => call.result is some(:ok(_)))
+  claim before answer(asked, alternate, received, bytes) {
+    identical(asked, socket)
+      and identical(alternate, other)
+      and last Datagrams.receive(_, into, _) returned :ok(latest)
+      and latest == received
+      and into == bytes
+  }
+
+  // Only the system can end this, and no datagram can.
+  claim last Datagrams.receive returned outcome and outcome is :failed(_) | :canceled | :malformed
+
   var datagram = List<u8>()
   datagram.reserve(max_datagram_size + 1)
   loop {
@@ -41,13 +61,25 @@ fn serve(socket: net.Socket, other: net.Socket) {
 }
 
 fn answer(socket: net.Socket, other: net.Socket, received: sockets.Received, datagram: [u8]) {
-  // A datagram gets at most one reply, which goes to its sender and is the one for that address.
-  claim Datagrams.reply_from.calls.size <= 1
-  claim before Datagrams.reply_from(_, to, _, bytes) {
+  // An intact request gets one reply, and anything else gets none.
+  claim Datagrams.reply_from.calls.size == if rfc.is_binding_request(datagram) { 1 } else { 0 }
+
+  // It's the reply for the sender's address. It goes there, from the IP address that was asked.
+  claim before Datagrams.reply_from(_, to, at, bytes) {
     to == received.sender
+      and at == received.sent_to
       and to.endpoint() is some(address)
       and binding.respond(datagram, address) is some(expected)
       and bytes == expected.bytes
+  }
+
+  // It leaves by the other socket just when it's a success, and the request asked for that.
+  claim before Datagrams.reply_from(from, _, _, bytes) {
+    if rfc.word(bytes, 0) == 0x0101 and rfc.wants_other_port(datagram) {
+      identical(from, other)
+    } else {
+      identical(from, socket)
+    }
   }
 
   source = received.sender.endpoint() else panic("a UDP sender has an IP address")
@@ -62,6 +94,17 @@ fn answer(socket: net.Socket, other: net.Socket, received: sockets.Received, dat
   )
 }
 
+// Returns once either socket's loop has ended.
+fn serve_both(first: net.Socket, second: net.Socket) {
+  // Each socket is the other's alternate.
+  claim before serve(socket, other) {
+    (identical(socket, first) and identical(other, second))
+      or (identical(socket, second) and identical(other, first))
+  }
+
+  _ = tasks.race(() => serve(first, second), () => serve(second, first))
+}
+
 // On a machine with several addresses, the system might send a reply from the wrong one. So each
 // socket reports the address that a request was sent to.
 fn listen(host: net.Host, port: net.Port) -> net.Socket {
@@ -73,7 +116,21 @@ fn listen(host: net.Host, port: net.Port) -> net.Socket {
   socket
 }
 
+spec fn is_open_at(socket: net.Socket, host: net.Host, port: net.Port) -> Bool {
+  any net.listen_udp(its_host, its_port) returned opened {
+    identical(opened, socket) and its_host == host and its_port == port
+  }
+}
+
 fn main() -> u8 {
+  // The two sockets are at the two ports that the options name.
+  claim before serve_both(first, second) {
+    any cli.read<Options>(_, _, _, _, _) returned options {
+      is_open_at(first, options.host, options.port)
+        and is_open_at(second, options.host, options.other_port)
+    }
+  }
+
   Options { host, port, other_port } = cli.read<Options>("reflector") catch e {
     return cli.report(e)
   }
@@ -84,7 +141,7 @@ fn main() -> u8 {
   Console.line("listening on {host}, ports {port} and {other_port}")
   was_told_to_stop = tasks.cancel_when(
     () => {
-      _ = tasks.race(() => serve(first, second), () => serve(second, first))
+      serve_both(first, second)
       tasks.is_canceled()
     },
     () => { _ = Signal.wait_for_term() },

@@ -90,6 +90,15 @@ def check_junk():
         assert ask(sock, to)[0] == 0x101
 
 
+def check_vanished_callers():
+    """The system is told that these replies can't be delivered, which mustn't end either loop."""
+    for port in PORTS * 20:
+        for attributes in ([], [(3, b"\0\0\0\2")]):
+            with caller() as sock:
+                sock.sendto(request(attributes), ("127.0.0.1", port))
+    check_both_ports(caller("127.0.0.2"), "127.0.0.1")
+
+
 def check_many_callers():
     socks = [caller(f"127.0.0.{2 + i}") for i in range(8)]
     finished = []
@@ -138,6 +147,7 @@ with server("127.0.0.1") as running:
     check_both_ports(caller(), "127.0.0.1")
     check_largest_requests()
     check_junk()
+    check_vanished_callers()
     check_many_callers()
     check_flood(running)
 
