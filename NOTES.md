@@ -40,6 +40,8 @@
   line has a different one, since that reply may never have crossed a router.
 - Saved replies are from one socket, so they can't mix IPv4 with IPv6. An IPv4-mapped address counts
   as IPv4. A `local` line has to come first, and one with 0.0.0.0 or :: counts as unknown.
-- Two public addresses only show that mapping depends on the server if the first comes back after
-  the second. Otherwise the router may have forgotten one and made another.
+- Two public addresses only show that mapping depends on the server if each was in use before the
+  other. Otherwise the router may have forgotten one and made another. Any datagram may be late or
+  repeated, so one request only counts as before another if it was answered before the other's
+  identifier was first sent.
 - If the replies rule out all three of RFC 4787's behaviors, each answer about it is undetermined.

@@ -40,16 +40,16 @@ assert "server's port: no" in report and "sender's port: no" in report, report
 assert "server's IP address: undetermined" in report and "Ignored" not in report, report
 
 
-def exchange(number):
-    """Each number has its own identifier, server and public address."""
+def exchange(identifier, number):
+    """Each number has its own server and public address."""
     server = f"{socket.inet_ntoa(struct.pack('>I', 0x0B000000 + number))}:3478"
-    header = f"2112a442{number:024x}"
+    header = f"2112a442{identifier:024x}"
     address = f"002000080001{5000 ^ 0x2112:04x}{(0x0C000000 + number) ^ 0x2112A442:08x}"
     return f"sent {server} 00010000{header}\nreceived {server} 0101000c{header}{address}\n"
 
 
 # Nothing is settled until the last line, so every search has to go through the whole file.
 count = 200_000
-report = explain("".join(exchange(number) for number in [*range(count), 0]))
-assert f"(lines 2, {2 * count} and {2 * count + 2})" in report
+report = explain("".join(exchange(at, at % count) for at in range(count + 1)))
+assert f"(lines 2, {count} and {2 * count + 2})" in report
 assert "server's port: undetermined" in report and "server's IP address: yes" in report

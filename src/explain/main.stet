@@ -15,7 +15,7 @@ Options is cli.Cli { file as "FILE" }
 
 fn main() -> u8 {
   options = cli.read<Options>("explain") catch e { return cli.report(e) }
-  var record = Saved.new(), line_number = 0
+  var record = Saved.new(), line_number: Size = 0
   io.reader_or_stdin(options.file?.path()).each_line(line => {
     line_number += 1
     record.add_line(line_number, line)

@@ -1,7 +1,7 @@
 // Puts what the saved replies show into words.
 import addr { Endpoint }
 import ./router { Behavior, Finding, Objection }
-import ./saved { Saved }
+import ./saved { Reply, Saved }
 
 // A heading, and the lines that are indented below it.
 fn section(heading: Str, details: [Text] = []) -> Text {
@@ -90,10 +90,17 @@ fn ruled_out(behavior: Behavior, objection: Objection) -> Text {
   reason = match objection {
     :one_mapping(a, b) =>
       "{a.server} and {b.server} saw the same address (lines {a.line} and {b.line})"
-    :two_mappings(a, b, c) =>
-      "{a.seen_as} and {b.seen_as} were in use at once (lines {a.line}, {b.line} and {c.line})"
+    :two_mappings(a, b, c, d) => overlap([a, b, c, d])
     :uninvited(reply) => "{reply.sender} was let in before it was contacted (line {reply.line})"
   }
 
   "It isn't {behavior.title}: {reason}."
+}
+
+fn overlap(replies: [Reply]) -> Text {
+  in_order = replies.sorted_by(reply => reply.line)
+  addresses = Set.of(in_order.map(reply => reply.seen_as)).keys().map(each => "{each}")
+  var lines = Set.of(in_order.map(reply => reply.line)).keys().map(line => "{line}")
+  last = lines.pop() else panic("an objection has replies")
+  "{addresses.join(" and ")} were in use at once (lines {lines.join(", ")} and {last})"
 }

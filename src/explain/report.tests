@@ -44,6 +44,19 @@ test "a router with a public address for each port is explained" {
     """
 }
 
+test "two addresses that take turns are explained by the lines that show it" {
+  record = load([
+    sent(1, server),
+    exchange(2, other_port, "203.0.113.7:5"),
+    received(1, server, public),
+    sent(3, server),
+    exchange(4, other_port, "203.0.113.7:5"),
+    received(3, server, public),
+  ])
+  expect explain(record)
+    .contains(": 203.0.113.7:5 and {public} were in use at once (lines 3, 4, 7 and 8).\n")
+}
+
 test "an undetermined mapping says what's missing" {
   first = exchange(1, server, public)
   changed = exchange(2, server, "203.0.113.7:5")

@@ -41,20 +41,32 @@ spec fn never_shares(behavior: Behavior, replies: [Reply]) -> Bool {
 }
 
 // Such servers have one public address at a time, and one that's been replaced doesn't come back.
+// So of two addresses, each can't have been used before the other.
 spec fn never_splits(behavior: Behavior, replies: [Reply]) -> Bool {
-  every k in 0..replies.size {
-    every j in 0..k {
-      every i in 0..j { not is_split(behavior, replies[i], replies[j], replies[k]) }
+  every a in replies {
+    every b in replies {
+      every c in replies {
+        every d in replies { not is_split(behavior, a, b, c, d) }
+      }
     }
   }
 }
 
-spec fn is_split(behavior: Behavior, a: Reply, b: Reply, c: Reply) -> Bool {
-  are_alike(behavior, a.server, c.server)
-    and are_alike(behavior, b.server, c.server)
-    and a.seen_as == c.seen_as
-    and b.seen_as != c.seen_as
+// One address was used before the other by `a` and `b`, and after it by `c` and `d`.
+spec fn is_split(behavior: Behavior, a: Reply, b: Reply, c: Reply, d: Reply) -> Bool {
+  are_alike(behavior, a.server, b.server)
+    and are_alike(behavior, a.server, c.server)
+    and are_alike(behavior, a.server, d.server)
+    and a.seen_as == d.seen_as
+    and b.seen_as == c.seen_as
+    and a.seen_as != b.seen_as
+    and is_surely_before(a, b)
+    and is_surely_before(c, d)
 }
+
+// Any datagram may be delayed or repeated, on either side of the router. So one request is only
+// known to have crossed before another if it was answered before the other was first sent.
+spec fn is_surely_before(a: Reply, b: Reply) -> Bool { a.line < b.asked_at }
 
 // A datagram only gets in if the device had already sent one to a sender that's like it.
 spec fn is_invited(behavior: Behavior, contacts: [Contact], reply: Reply) -> Bool {
@@ -65,9 +77,9 @@ spec fn is_invited(behavior: Behavior, contacts: [Contact], reply: Reply) -> Boo
 
 // Replies that a router with some behavior couldn't have produced.
 pub type Objection =
-  | one_mapping(Reply, Reply)          // Two groups of servers saw one public address.
-  | two_mappings(Reply, Reply, Reply)  // One group saw an address, then another, then the first.
-  | uninvited(Reply)                   // The device had sent nothing to the sender's group.
+  | one_mapping(Reply, Reply)                 // Two groups of servers saw one public address.
+  | two_mappings(Reply, Reply, Reply, Reply)  // One group saw X before Y, and Y before X.
+  | uninvited(Reply)                          // The device had sent nothing to the sender's group.
 
 // What's known about one side of a router: the objection to each behavior that's ruled out.
 pub data Finding { objections: Map<Behavior, Objection> }
@@ -156,37 +168,98 @@ fn shared_mapping(behavior: Behavior, replies: [Reply]) -> Objection? {
 }
 
 // Two public addresses aren't enough, since any router may forget one mapping and make another. But
-// if the first address comes back, then the router had both at once.
+// if each was in use before the other, then the router had both at once.
 fn split_mapping(behavior: Behavior, replies: [Reply]) -> Objection? {
   claim (result is none) == never_splits(behavior, replies)
 
-  // These hold positions in `replies`.
-  var latest = Map<Group, Size>(), latest_with = Map<(Group, Endpoint), Size>()
-  for at, reply in replies {
-    invariant never_splits(behavior, replies[..at])
-    invariant every group, i in latest { i < at and behavior.group_of(replies[i].server) == group }
-    invariant every key, i in latest_with {
-      i < at and key == (behavior.group_of(replies[i].server), replies[i].seen_as)
+  // If a group's addresses were used one after another, then this is an order that fits.
+  var spans = spans_of(behavior, replies)
+  spans.sort_by_int(span => replies[span.first].line + replies[span.last].asked_at)
+
+  var latest = Map<Group, Size>()  // The position of the span that was asked for last, so far.
+  for at, span in spans {
+    invariant every group, i in latest {
+      i < at and behavior.group_of(replies[spans[i].first].server) == group
     }
 
-    invariant every i in 0..at {
-      latest.get(behavior.group_of(replies[i].server)) is some(last)
-        and i <= last
-        and latest_with.has((behavior.group_of(replies[i].server), replies[i].seen_as))
+    invariant every done in spans[..at] {
+      latest.get(behavior.group_of(replies[done.first].server)) is some(i)
+        and replies[done.last].asked_at <= replies[spans[i].last].asked_at
     }
 
-    group = behavior.group_of(reply.server)
-    if latest_with.get((group, reply.seen_as)) is some(earlier)
-        and latest.get(group) is some(between)
-        and replies[between].seen_as != reply.seen_as {
-      return :two_mappings(replies[earlier], replies[between], reply)
+    invariant every j in 0..at {
+      every i in 0..j {
+        if are_alike(behavior, replies[spans[i].first].server, replies[spans[j].first].server) {
+          not is_surely_before(replies[spans[j].first], replies[spans[i].last])
+        }
+      }
+    }
+
+    (first, last) = (replies[span.first], replies[span.last])
+    group = behavior.group_of(first.server)
+    if latest.get(group) is some(i) {
+      (other_first, other_last) = (replies[spans[i].first], replies[spans[i].last])
+      if first.line < other_last.asked_at {
+        // The sort put the other span first, so its address was used before this one's too.
+        prove is_split(behavior, other_first, last, first, other_last)
+        return :two_mappings(other_first, last, first, other_last)
+      }
+
+      if last.asked_at <= other_last.asked_at { continue }
     }
 
     latest[group] = at
-    latest_with[(group, reply.seen_as)] = at
   }
 
   none
+}
+
+// Of the replies that show one public address to one group, these are the positions of the first to
+// arrive and the last to be asked for.
+data Span { first: Size, last: Size }
+
+spec fn mapping_key(behavior: Behavior, reply: Reply) -> (Group, Endpoint) {
+  (behavior.group_of(reply.server), reply.seen_as)
+}
+
+fn spans_of(behavior: Behavior, replies: [Reply]) -> List<Span> {
+  claim every span in result {
+    span.first < replies.size
+      and span.last < replies.size
+      and mapping_key(behavior, replies[span.first]) == mapping_key(behavior, replies[span.last])
+  }
+
+  claim result.all_distinct(span => mapping_key(behavior, replies[span.first]))
+  claim every reply in replies {
+    any span in result {
+      mapping_key(behavior, replies[span.first]) == mapping_key(behavior, reply)
+        and replies[span.first].line <= reply.line
+        and reply.asked_at <= replies[span.last].asked_at
+    }
+  }
+
+  var spans = Map<(Group, Endpoint), Span>()
+  for at, reply in replies {
+    invariant every key, span in spans {
+      span.first < at
+        and span.last < at
+        and key == mapping_key(behavior, replies[span.first])
+        and key == mapping_key(behavior, replies[span.last])
+    }
+
+    invariant every done in replies[..at] {
+      spans.get(mapping_key(behavior, done)) is some(span)
+        and replies[span.first].line <= done.line
+        and done.asked_at <= replies[span.last].asked_at
+    }
+
+    key = (behavior.group_of(reply.server), reply.seen_as)
+    edit span = spans.get_or_insert(key, Span { first: at, last: at })
+    if reply.line < replies[span.first].line { span.first = at }
+    if reply.asked_at > replies[span.last].asked_at { span.last = at }
+  }
+
+  spans.values()
 }
 
 // Finds whose datagrams the router lets in. Only a reply that arrived counts, since one that the

@@ -43,6 +43,38 @@ test "address-dependent mapping takes two hosts and two ports to show" {
     == (:no, :yes, :by_address)
 }
 
+fn mapping_in(lines: [Text]) -> (Answer, Answer, Behavior?) {
+  answers(mapping(load(lines).replies))
+}
+
+// In each of these, any router may have forgotten the first address before it chose the second.
+test "a late or repeated reply doesn't show that its address came back" {
+  (first, changed) = (exchange(1, server, public), exchange(2, other_port, second))
+  expect mapping_in([first, changed, received(1, server, public)]) == nothing_known
+  expect mapping_in([first, sent(3, server), changed, received(3, server, public)]) == nothing_known
+  expect mapping_in([first, changed, first]) == nothing_known  // It may answer the first `sent`.
+}
+
+test "a request that may have been held up doesn't show when its address was in use" {
+  (first, again) = (exchange(1, server, public), exchange(3, server, public))
+  (asked, answered) = (sent(2, other_port), received(2, other_port, second))
+  expect mapping_in([first, asked, again, answered]) == nothing_known
+  expect mapping_in([asked, first, answered, again]) == nothing_known
+}
+
+test "two rounds of requests that are sent together show two addresses at once" {
+  round = [0, 2].map(
+    n => [
+      sent(u8(n), server),
+      sent(u8(n + 1), other_port),
+      received(u8(n), server, public),
+      received(u8(n + 1), other_port, second),
+    ].join("\n")
+  )
+  expect mapping_in(round[..1]) == nothing_known
+  expect mapping_in(round) == (:yes, :yes, :by_address_and_port)
+}
+
 test "replies that contradict each other settle nothing" {
   finding =
     mapping_of([(server, public), (other_port, second), (server, public), (other_host, public)])

@@ -7,15 +7,17 @@ import addr { Endpoint }
 import codec
 import /share/stun { MessageType, TransactionId }
 
-// A usable reply. `server` is where its request went, and `sender` is where it came from.
-pub data Reply { line: Int, server: Endpoint, sender: Endpoint, seen_as: Endpoint }
+// A usable reply. `server` is where its request went, and `sender` is where it came from. The
+// request was first sent on the line `asked_at`, so it crossed the router between there and `line`.
+pub data Reply { line: Size, asked_at: Size, server: Endpoint, sender: Endpoint, seen_as: Endpoint }
 
 // Any datagram that the socket sent, since each one opens the router to its destination.
-pub data Contact { line: Int, to: Endpoint }
+pub data Contact { line: Size, to: Endpoint }
 
-pub data Ignored { line: Int, reason: Text }
+pub data Ignored { line: Size, reason: Text }
 
 type Request {
+  line: Size,
   server: Endpoint,
   wants_change: Bool,
   went_elsewhere_too: Bool = false,
@@ -48,7 +50,7 @@ pub table BadLine | message: LogLine {
   mixed_families  | "IPv4 and IPv6 take different routes, so save them in different files"
 }
 
-pub fn Saved.add_line(edit self, line: Int, text: [u8]) fails BadLine {
+pub fn Saved.add_line(edit self, line: Size, text: [u8]) fails BadLine {
   (content, _comment) = text.cut('#')
   words = (content.utf8() else fail :unknown_form).words().list()
   match words {
@@ -81,17 +83,17 @@ fn read_hex(groups: [Str]) -> List<u8> fails BadLine {
   codec.from_hex(groups.join("")) else fail :bad_hex
 }
 
-fn Saved.add_sent(edit self, line: Int, server: Endpoint, datagram: [u8]) {
+fn Saved.add_sent(edit self, line: Size, server: Endpoint, datagram: [u8]) {
   @contacts.push(Contact { line, to: server })
   message = stun.parse(datagram) catch _ { return }  // The socket may carry other traffic too.
   if message.type_number != MessageType.binding_request.number { return }
 
   wants_change = message.change() is some(change) and (change.other_port or change.other_address)
-  edit request = @requests.get_or_insert(message.id, Request { server, wants_change })
+  edit request = @requests.get_or_insert(message.id, Request { line, server, wants_change })
   if request.server != server { request.went_elsewhere_too = true }
 }
 
-fn Saved.add_received(edit self, line: Int, sender: Endpoint, datagram: [u8]) {
+fn Saved.add_received(edit self, line: Size, sender: Endpoint, datagram: [u8]) {
   reply = @read_reply(line, sender, datagram) catch e {
     reason = match e {
       stun.Malformed(malformed) => malformed.message
@@ -112,7 +114,7 @@ table Unusable | message: Str {
   maybe_inside | "the server saw a private address, so it may be on this side of the router"
 }
 
-fn Saved.read_reply(edit self, line: Int, sender: Endpoint, datagram: [u8]) -> Reply {
+fn Saved.read_reply(edit self, line: Size, sender: Endpoint, datagram: [u8]) -> Reply {
   message = stun.parse(datagram)
   edit request = @requests.get(message.id) else fail Unusable.unrequested
   request.is_answered = true
@@ -122,7 +124,7 @@ fn Saved.read_reply(edit self, line: Int, sender: Endpoint, datagram: [u8]) -> R
   value = message.value_of(:xor_mapped_address) else fail Unusable.no_address
   seen_as = unmapped(stun.decode_address(value, message.id) else fail Unusable.no_address)
   if may_be_inside(seen_as, @local) { fail Unusable.maybe_inside }
-  Reply { line, server: request.server, sender, seen_as }
+  Reply { line, asked_at: request.line, server: request.server, sender, seen_as }
 }
 
 // A server that sees the device's own private address says nothing about its router.

@@ -20,6 +20,7 @@ test "the samples of RFC 5769 are read" {
   expect result.replies == [
     Reply {
       line: 5,
+      asked_at: 4,
       server: endpoint(server),
       sender: endpoint(other_port),
       seen_as: endpoint("192.0.2.1:32853"),
@@ -37,6 +38,7 @@ test "replies are matched by identifier, even if they're late or a request was r
     received(1, server, public),
   ])
   expect result.replies.map(reply => reply.server) == [endpoint(other_host), endpoint(server)]
+  expect result.replies.map(reply => reply.asked_at) == [2, 1]
 }
 
 test "a reply that can't be relied on is ignored, with the reason" {

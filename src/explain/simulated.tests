@@ -26,24 +26,37 @@ fn is_same(kind: Kind, a: Remote, b: Remote) -> Bool {
 }
 
 type Mapping { public_port: u16, contacted: List<Remote> }
+type Request { to: Remote, bytes: List<u8> }
 type InFlight { sender: Remote, public_port: u16, bytes: List<u8> }
 
+// A datagram stays in each list that it has reached, so it may move on from there late, again or
+// never.
 type Network {
   maps_by: Kind,
   filters_by: Kind,
   mappings: List<Mapping> = [],
   next_port: u16 = 50_000,
-  in_flight: List<InFlight> = [],
+  requests: List<Request> = [],    // These are between the device and the router.
+  in_flight: List<InFlight> = [],  // These are between a server and the router.
+  let_in: List<InFlight> = [],     // These have crossed the router, on their way to the device.
   lines: List<Text> = ["local 192.168.1.20:40000"],
 }
 
-fn Network.send(edit self, to: Remote, wants_other_port: Bool) {
+fn Network.leave_device(edit self, to: Remote, wants_other_port: Bool) {
   var id: stun.TransactionId = [0; 12]
   id.store_be32(0, u32(@lines.size))
   change = hex(if wants_other_port { "0003 0004 00000002" } else { "" })
-  request = stun.encode(:binding_request, id, change, true)
-  @lines.push("sent {to.endpoint()} {codec.hex(request)}")
+  request = Request { to, bytes: stun.encode(:binding_request, id, change, true) }
+  @save_sent(request)
+  @requests.push(request)
+}
 
+fn Network.save_sent(edit self, request: Request) {
+  @lines.push("sent {request.to.endpoint()} {codec.hex(request.bytes)}")
+}
+
+fn Network.cross_outward(edit self, request: Request) {
+  to = request.to
   found = @mappings.find_where(each => is_same(@maps_by, each.contacted[0], to))
   if found is none {
     @mappings.push(Mapping { public_port: @next_port, contacted: [] })
@@ -53,41 +66,66 @@ fn Network.send(edit self, to: Remote, wants_other_port: Bool) {
   at = found else (@mappings.size - 1)
   @mappings[at].contacted.push(to)
   public_port = @mappings[at].public_port
-  reply = binding.respond(request, endpoint("203.0.113.7:{public_port}")) else panic("no reply")
+  source = endpoint("203.0.113.7:{public_port}")
+  reply = binding.respond(request.bytes, source) else panic("no reply")
   sender = Remote { ..to, second_port: to.second_port != reply.from_other_port }
   @in_flight.push(InFlight { sender, public_port, bytes: reply.bytes })
 }
 
-// The reply stays in flight, so it may arrive again.
-fn Network.deliver(edit self, index: Int) {
-  reply = @in_flight[index]
+// Returns whether the router let the reply in.
+fn Network.cross_inward(edit self, reply: InFlight) -> Bool {
   is_let_in = @mappings.any(
     each => each.public_port == reply.public_port
       and each.contacted.any(remote => is_same(@filters_by, remote, reply.sender))
   )
-  if is_let_in {
-    @lines.push("received {reply.sender.endpoint()} {codec.hex(reply.bytes)}")
-  }
+  if is_let_in { @let_in.push(reply) }
+  is_let_in
 }
 
-type Step = exchange(Remote, Bool) | send(Remote, Bool) | deliver(u8) | forget(u8)
+fn Network.reach_device(edit self, reply: InFlight) {
+  @lines.push("received {reply.sender.endpoint()} {codec.hex(reply.bytes)}")
+}
 
-fn Network.step(edit self, step: Step) {
-  match step {
-    :exchange(to, wants_other_port) => {
-      @send(to, wants_other_port)
-      @deliver(@in_flight.size - 1)
+// A number picks one of the datagrams or mappings, counting back from the latest.
+type Step =
+  | exchange(Remote, Bool)      // The request and its reply aren't held up anywhere.
+  | send(Remote, Bool)          // The request reaches the server.
+  | leave_device(Remote, Bool)  // The request doesn't reach the router yet.
+  | resend(u8)                  // The device repeats a request, with the same identifier.
+  | cross_outward(u8)           // A request crosses the router and reaches the server.
+  | deliver(u8)                 // A reply crosses the router and reaches the device.
+  | cross_inward(u8)            // A reply crosses the router, and doesn't reach the device yet.
+  | reach_device(u8)            // A reply that crossed the router reaches the device.
+  | forget(u8)                  // The router drops a mapping.
+
+fn pick<T: Copy>(items: [T], n: u8) -> T? {
+  if items.is_empty() { none } else { items[items.size - 1 - Int(n) % items.size] }
+}
+
+fn Network.run(edit self, steps: [Step]) {
+  for step in steps {
+    match step {
+      :exchange(to, wants_other_port) => @run([:send(to, wants_other_port), :deliver(0)])
+      :send(to, wants_other_port) => @run([:leave_device(to, wants_other_port), :cross_outward(0)])
+      :leave_device(to, wants_other_port) => @leave_device(to, wants_other_port)
+      :resend(n) => if pick(@requests, n) is some(request) { @save_sent(request) }
+      :cross_outward(n) => if pick(@requests, n) is some(request) { @cross_outward(request) }
+      :deliver(n) => if pick(@in_flight, n) is some(reply) and @cross_inward(reply) {
+        @reach_device(reply)
+      }
+      :cross_inward(n) => if pick(@in_flight, n) is some(reply) { _ = @cross_inward(reply) }
+      :reach_device(n) => if pick(@let_in, n) is some(reply) { @reach_device(reply) }
+      :forget(n) => if pick(@mappings, n) is some(old_one) {
+        @mappings.retain(each => each.public_port != old_one.public_port)
+      }
     }
-    :send(to, wants_other_port) => @send(to, wants_other_port)
-    :deliver(n) => if not @in_flight.is_empty() { @deliver(Int(n) % @in_flight.size) }
-    :forget(n) => if not @mappings.is_empty() { _ = @mappings.remove(Int(n) % @mappings.size) }
   }
 }
 
 // Returns the explanation, once it's been checked.
 fn explain_run(maps_by: Kind, filters_by: Kind, steps: [Step]) -> Text {
   var network = Network { maps_by, filters_by }
-  for step in steps { network.step(step) }
+  network.run(steps)
 
   text = report.explain(load(network.lines))
   for (kind, end) in [(maps_by, "server"), (filters_by, "sender")] {
