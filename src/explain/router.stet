@@ -81,6 +81,22 @@ pub type Objection =
   | two_mappings(Reply, Reply, Reply, Reply)  // One group saw X before Y, and Y before X.
   | uninvited(Reply)                          // The device had sent nothing to the sender's group.
 
+// Whether these replies are among the saved ones, and are enough to rule the behavior out.
+spec fn Objection.refutes(self, behavior: Behavior, contacts: [Contact], replies: [Reply]) -> Bool {
+  match self {
+    :one_mapping(a, b) => replies.has(a)
+      and replies.has(b)
+      and a.seen_as == b.seen_as
+      and not are_alike(behavior, a.server, b.server)
+    :two_mappings(a, b, c, d) => replies.has(a)
+      and replies.has(b)
+      and replies.has(c)
+      and replies.has(d)
+      and is_split(behavior, a, b, c, d)
+    :uninvited(reply) => replies.has(reply) and not is_invited(behavior, contacts, reply)
+  }
+}
+
 // What's known about one side of a router: the objection to each behavior that's ruled out.
 pub data Finding { objections: Map<Behavior, Objection> }
 
@@ -138,6 +154,10 @@ pub fn mapping(replies: [Reply]) -> Finding {
       != (never_shares(behavior, replies) and never_splits(behavior, replies))
   }
 
+  claim every behavior, objection in result.objections {
+    objection is not :uninvited(_) and objection.refutes(behavior, [], replies)
+  }
+
   var objections = Map<Behavior, Objection>()
   for behavior in Behavior.all {
     objection =
@@ -148,8 +168,37 @@ pub fn mapping(replies: [Reply]) -> Finding {
   Finding { objections }
 }
 
+// The harm would be to rule out the behavior that the router really has. `crossed` has the replies
+// in the order that their requests really crossed it, which the file doesn't show.
+pub proof fn delays_never_rule_out_the_truth(behavior: Behavior, crossed: [Reply], kept: [Reply]) {
+  // No request crossed before it was first sent, or after it was answered.
+  require every j in 0..crossed.size {
+    every i in 0..=j { crossed[i].asked_at <= crossed[j].line }
+  }
+
+  // The router may forget a mapping at any time, but it never goes back to an address that it left.
+  require never_shares(behavior, crossed)
+  require every k in 0..crossed.size {
+    every j in 0..k {
+      every i in 0..j {
+        if crossed[i].seen_as == crossed[k].seen_as
+            and are_alike(behavior, crossed[j].server, crossed[k].server) {
+          crossed[j].seen_as == crossed[k].seen_as
+        }
+      }
+    }
+  }
+
+  // The file has any of those replies, in any order.
+  require every reply in kept { crossed.has(reply) }
+  claim if mapping(kept) returns finding { not finding.objections.has(behavior) }
+}
+
 fn shared_mapping(behavior: Behavior, replies: [Reply]) -> Objection? {
   claim (result is none) == never_shares(behavior, replies)
+  claim if result is some(objection) {
+    objection is not :uninvited(_) and objection.refutes(behavior, [], replies)
+  }
 
   var first_with = Map<Endpoint, Reply>()
   for at, reply in replies {
@@ -171,6 +220,9 @@ fn shared_mapping(behavior: Behavior, replies: [Reply]) -> Objection? {
 // if each was in use before the other, then the router had both at once.
 fn split_mapping(behavior: Behavior, replies: [Reply]) -> Objection? {
   claim (result is none) == never_splits(behavior, replies)
+  claim if result is some(objection) {
+    objection is not :uninvited(_) and objection.refutes(behavior, [], replies)
+  }
 
   // If a group's addresses were used one after another, then this is an order that fits.
   var spans = spans_of(behavior, replies)
@@ -271,6 +323,10 @@ pub fn filtering(contacts: [Contact], replies: [Reply]) -> Finding {
       != every reply in replies { is_invited(behavior, contacts, reply) }
   }
 
+  claim every behavior, objection in result.objections {
+    objection is :uninvited(_) and objection.refutes(behavior, contacts, replies)
+  }
+
   // So no file can show that a router stops anything.
   claim result.answer(:port) is not :yes and result.answer(:address) is not :yes
 
@@ -284,6 +340,9 @@ pub fn filtering(contacts: [Contact], replies: [Reply]) -> Finding {
 
 fn uninvited_reply(behavior: Behavior, contacts: [Contact], replies: [Reply]) -> Objection? {
   claim (result is none) == every reply in replies { is_invited(behavior, contacts, reply) }
+  claim if result is some(objection) {
+    objection is :uninvited(_) and objection.refutes(behavior, contacts, replies)
+  }
 
   var opened_at = Map<Group, Int>()
   for at, contact in contacts {
