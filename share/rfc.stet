@@ -108,6 +108,24 @@ pub spec fn decodes_to(bytes: [u8], at: Int, id: [u8], endpoint: Endpoint) -> Bo
   }
 }
 
+// What a caller reads from such a value. It has to ignore the first byte.
+pub spec fn address_in(value: [u8], id: [u8]) -> Endpoint? {
+  port = (try value.be16(2)) ^ 0x2112
+  if value[1] == 1 and value.size == 8 {
+    return Endpoint { address: :v4((try value.be32(4)) ^ 0x2112_a442), port }
+  }
+
+  if value[1] != 2 or value.size != 20 { return none }
+  high = (try value.be64(4)) ^ (0x2112_a442_0000_0000 | u64(try id.be32(0)))
+  Endpoint { address: :v6(high, (try value.be64(12)) ^ (try id.be64(4))), port }
+}
+
+// The address that a caller is told, if the datagram is an intact success that has one.
+pub spec fn told_address(reply: [u8]) -> Endpoint? {
+  if not is_intact(reply) or word(reply, 0) != 0x0101 { return none }
+  address_in(try value_from(reply, 20, 0x0020), reply[8..20])
+}
+
 // Whether `reply` is a success whose first attribute decodes to `source`.
 pub spec fn reflects(reply: [u8], source: Endpoint) -> Bool {
   has_header(reply)

@@ -233,6 +233,8 @@ pub fn encode_address(endpoint: Endpoint, id: TransactionId) -> List<u8> {
 
 // Returns none if the family is unknown, or the value's size isn't right for it.
 pub fn decode_address(value: [u8], id: TransactionId) -> Endpoint? {
+  claim result == rfc.address_in(value, id)
+
   family = try value.get(1)
   port = (try value.be16(2)) ^ port_mask
   if family == ipv4_family and value.size == 8 {

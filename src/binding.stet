@@ -34,7 +34,7 @@ pub fn respond(datagram: [u8], source: Endpoint) -> Reply? {
   // The reply has the request's source, or else it's an error that names just what was refused.
   claim if result is some(reply) {
     if can_honor(datagram) {
-      rfc.reflects(reply.bytes, source)
+      rfc.reflects(reply.bytes, source) and rfc.told_address(reply.bytes) == source
     } else if any t: u16 { is_refused(datagram, t) } {
       rfc.is_error(reply.bytes, 420)
     } else {

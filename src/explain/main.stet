@@ -3,6 +3,7 @@ must only panic explicitly
 
 import cli
 import io
+import ./entry
 import ./report
 import ./saved { Saved }
 
@@ -21,7 +22,7 @@ fn main() -> u8 {
     record.add_line(line_number, line)
   }) catch e {
     return match e {
-      saved.BadLine(problem) => io.report(1, "explain: line {line_number}: {problem.message}")
+      entry.BadLine(problem) => io.report(1, "explain: line {line_number}: {problem.message}")
       io.Error(reason) => io.report(1, "explain: {reason}")
     }
   }

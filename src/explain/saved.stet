@@ -4,8 +4,8 @@
 //     sent 198.51.100.1:3478 000100002112a442…
 //     received 198.51.100.1:3478 0101000c2112a442…
 import addr { Endpoint }
-import codec
 import /share/stun { MessageType, TransactionId }
+import ./entry { BadLine, unmapped }
 
 // A usable reply. `server` is where its request went, and `sender` is where it came from. The
 // request was first sent on the line `asked_at`, so it crossed the router between there and `line`.
@@ -41,46 +41,21 @@ pub fn Saved.unanswered_changes(self) -> Int {
   @requests.count((_, request) => request.wants_change and not request.is_answered)
 }
 
-// A mistake in the file, as opposed to a bad datagram that it records.
-pub table BadLine | message: LogLine {
-  unknown_form    | "expected `local ADDRESS:PORT`, `sent ADDRESS:PORT HEX` or `received ADDRESS:PORT HEX`"
-  bad_endpoint    | "expected an IP address and a port, such as 192.0.2.1:3478 or [2001:db8::1]:3478"
-  bad_hex         | "the datagram isn't in hex"
-  late_local      | "`local` can only come once, before any datagram"
-  mixed_families  | "IPv4 and IPv6 take different routes, so save them in different files"
-}
-
 pub fn Saved.add_line(edit self, line: Size, text: [u8]) fails BadLine {
-  (content, _comment) = text.cut('#')
-  words = (content.utf8() else fail :unknown_form).words().list()
-  match words {
-    [] => {}
-    ["local", address] => {
-      if @is_ipv6 is not none { fail :late_local }
-      local = @read_endpoint(address)
-      if local.address.scope() is not :unspecified { @local = local }
-    }
-    ["sent", address, ..] => @add_sent(line, @read_endpoint(address), read_hex(words[2..]))
-    ["received", address, ..] => @add_received(line, @read_endpoint(address), read_hex(words[2..]))
-    else => fail :unknown_form
+  parsed = entry.parse(text)
+  if parsed is :local(_) and @is_ipv6 is not none { fail :late_local }
+  if parsed.endpoint() is some(endpoint) {
+    is_ipv6 = endpoint.address is :v6(_, _)
+    if @is_ipv6 is some(expected) and is_ipv6 != expected { fail :mixed_families }
+    @is_ipv6 = is_ipv6
   }
-}
 
-fn Saved.read_endpoint(edit self, text: Str) -> Endpoint fails BadLine {
-  endpoint = unmapped(addr.parse_endpoint(text) else fail :bad_endpoint)
-  is_ipv6 = endpoint.address is :v6(_, _)
-  if @is_ipv6 is some(expected) and is_ipv6 != expected { fail :mixed_families }
-  @is_ipv6 = is_ipv6
-  endpoint
-}
-
-// One host mustn't pass for two because it's spelled in two ways.
-fn unmapped(endpoint: Endpoint) -> Endpoint {
-  Endpoint { ..endpoint, address: endpoint.address.unmapped() }
-}
-
-fn read_hex(groups: [Str]) -> List<u8> fails BadLine {
-  codec.from_hex(groups.join("")) else fail :bad_hex
+  match parsed {
+    :blank => {}
+    :local(local) => if local.address.scope() is not :unspecified { @local = local }
+    :sent(server, datagram) => @add_sent(line, server, datagram)
+    :received(sender, datagram) => @add_received(line, sender, datagram)
+  }
 }
 
 fn Saved.add_sent(edit self, line: Size, server: Endpoint, datagram: [u8]) {

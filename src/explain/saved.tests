@@ -1,3 +1,4 @@
+import codec
 import /share/samples { endpoint, message, rfc_reply, rfc_request }
 import ./script { exchange, load, other_host, other_port, public, received, sent, server }
 

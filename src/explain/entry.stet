@@ -1,0 +1,59 @@
+// Reads one line of a saved file, without regard to the others.
+import addr { Endpoint }
+import codec
+import ./format
+
+pub type Entry = blank | local(Endpoint) | sent(Endpoint, List<u8>) | received(Endpoint, List<u8>)
+
+// A mistake in the file, as opposed to a bad datagram that it records.
+pub table BadLine | message: LogLine {
+  unknown_form    | "expected `local ADDRESS:PORT`, `sent ADDRESS:PORT HEX` or `received ADDRESS:PORT HEX`"
+  bad_endpoint    | "expected an IP address and a port, such as 192.0.2.1:3478 or [2001:db8::1]:3478"
+  bad_hex         | "the datagram isn't in hex"
+  late_local      | "`local` can only come once, before any datagram"
+  mixed_families  | "IPv4 and IPv6 take different routes, so save them in different files"
+}
+
+pub fn parse(line: [u8]) -> Entry fails BadLine {
+  claim succeeds == format.is_well_formed(line)
+  claim if succeeds {
+    (result is :local(_)) == format.is_local(line)
+      and (result is :sent(_, _)) == format.is_sent(line)
+      and (result is :received(_, _)) == format.is_received(line)
+      and result.endpoint() == format.endpoint_on(line)
+  }
+
+  claim if succeeds and result is :sent(_, datagram) | :received(_, datagram) {
+    format.datagram_on(line) == datagram
+  }
+
+  (content, _comment) = line.cut('#')
+  words = (content.utf8() else fail :unknown_form).words().list()
+  match words {
+    [] => :blank
+    ["local", address] => :local(read_endpoint(address))
+    ["sent", address, ..] => :sent(read_endpoint(address), read_hex(words[2..]))
+    ["received", address, ..] => :received(read_endpoint(address), read_hex(words[2..]))
+    else => fail :unknown_form
+  }
+}
+
+pub fn Entry.endpoint(self) -> Endpoint? {
+  match self {
+    :blank => none
+    :local(endpoint) | :sent(endpoint, _) | :received(endpoint, _) => endpoint
+  }
+}
+
+fn read_endpoint(text: Str) -> Endpoint fails BadLine {
+  unmapped(addr.parse_endpoint(text) else fail :bad_endpoint)
+}
+
+// One host mustn't pass for two because it's spelled in two ways.
+pub fn unmapped(endpoint: Endpoint) -> Endpoint {
+  Endpoint { ..endpoint, address: endpoint.address.unmapped() }
+}
+
+fn read_hex(groups: [Str]) -> List<u8> fails BadLine {
+  codec.from_hex(groups.join("")) else fail :bad_hex
+}
