@@ -2,6 +2,8 @@
 // definitions to judge the code, so they share no function with it, and must stay that way.
 import addr { Endpoint }
 import codec
+import /share/rfc
+import ./saved { Contact, Reply }
 
 spec fn content_of(line: [u8]) -> [u8] { line.cut('#').0 }
 
@@ -35,4 +37,71 @@ pub spec fn is_well_formed(line: [u8]) -> Bool {
   if endpoint_on(line) is none { return false }
   if is_local(line) { return words_of(line).size == 2 }
   (is_sent(line) or is_received(line)) and datagram_on(line) is not none
+}
+
+// Whether a file that begins with `lines` may go on with `next`.
+pub spec fn may_follow(lines: [[u8]], next: [u8]) -> Bool {
+  is_well_formed(next) and every line in lines {
+    if endpoint_on(line) is some(earlier) and endpoint_on(next) is some(later) {
+      not is_local(next) and (earlier.address is :v4(_)) == (later.address is :v4(_))
+    }
+  }
+}
+
+// Whether the file gives this as the device's own address.
+pub spec fn has_local(lines: [[u8]], own: Endpoint) -> Bool {
+  own.address.scope() is not :unspecified
+    and any line in lines { is_local(line) and endpoint_on(line) == own }
+}
+
+// Where the line's datagram went, if it's a binding request with this identifier.
+pub spec fn server_asked(line: [u8], id: [u8]) -> Endpoint? {
+  datagram = try datagram_on(line)
+  is_request = is_sent(line) and rfc.is_binding_request(datagram) and datagram[8..20] == id
+  if is_request { endpoint_on(line) } else { none }
+}
+
+// Whether a request with this identifier was first sent on the line with this number, to `server`.
+pub spec fn is_first_asked(lines: [[u8]], id: [u8], number: Int, server: Endpoint) -> Bool {
+  1 <= number <= lines.size
+    and server_asked(lines[number - 1], id) == server
+    and every i in 0..number - 1 { server_asked(lines[i], id) is none }
+}
+
+// Whether the first `count` lines send a request with this identifier to any other server.
+pub spec fn asks_elsewhere(lines: [[u8]], count: Int, id: [u8], server: Endpoint) -> Bool {
+  any i in 0..min(count, lines.size) {
+    server_asked(lines[i], id) is some(other) and other != server
+  }
+}
+
+// Whether the datagram is an intact success that tells the device this address.
+pub spec fn shows(datagram: [u8], seen_as: Endpoint) -> Bool {
+  rfc.told_address(datagram) is some(told)
+    and told.address.unmapped() == seen_as.address
+    and told.port == seen_as.port
+}
+
+// A private address only counts if it's known not to be the device's own.
+pub spec fn is_from_outside(seen_as: Endpoint, local: Endpoint?) -> Bool {
+  seen_as.address.scope() is not :private | :link_local | :loopback
+    or (local is some(own) and own != seen_as)
+}
+
+// Whether the file has this very reply, and it can be relied on.
+pub spec fn has_usable(lines: [[u8]], local: Endpoint?, reply: Reply) -> Bool {
+  reply.asked_at < reply.line <= lines.size
+    and is_received(lines[reply.line - 1])
+    and endpoint_on(lines[reply.line - 1]) == reply.sender
+    and datagram_on(lines[reply.line - 1]) is some(datagram)
+    and shows(datagram, reply.seen_as)
+    and is_first_asked(lines, datagram[8..20], reply.asked_at, reply.server)
+    and not asks_elsewhere(lines, reply.line, datagram[8..20], reply.server)
+    and is_from_outside(reply.seen_as, local)
+}
+
+pub spec fn has_contact(lines: [[u8]], contact: Contact) -> Bool {
+  1 <= contact.line <= lines.size
+    and is_sent(lines[contact.line - 1])
+    and endpoint_on(lines[contact.line - 1]) == contact.to
 }

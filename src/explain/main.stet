@@ -16,13 +16,11 @@ Options is cli.Cli { file as "FILE" }
 
 fn main() -> u8 {
   options = cli.read<Options>("explain") catch e { return cli.report(e) }
-  var record = Saved.new(), line_number: Size = 0
-  io.reader_or_stdin(options.file?.path()).each_line(line => {
-    line_number += 1
-    record.add_line(line_number, line)
-  }) catch e {
+  var record = Saved.new()
+  io.reader_or_stdin(options.file?.path()).each_line(line => record.add_line(line)) catch e {
     return match e {
-      entry.BadLine(problem) => io.report(1, "explain: line {line_number}: {problem.message}")
+      entry.BadLine(problem) =>
+        io.report(1, "explain: line {record.line_count + 1}: {problem.message}")
       io.Error(reason) => io.report(1, "explain: {reason}")
     }
   }

@@ -6,6 +6,7 @@
 import addr { Endpoint }
 import /share/stun { MessageType, TransactionId }
 import ./entry { BadLine, unmapped }
+import ./format
 
 // A usable reply. `server` is where its request went, and `sender` is where it came from. The
 // request was first sent on the line `asked_at`, so it crossed the router between there and `line`.
@@ -26,22 +27,72 @@ type Request {
 
 // The lists are in the order of the lines.
 pub type Saved {
+  pub readonly lines: ProofOnly<List<List<u8>>> = proof_only([]),  // All that have been added.
+  pub readonly line_count: Size = 0,
   pub readonly local: Endpoint? = none,
   pub readonly contacts: List<Contact> = [],
   pub readonly replies: List<Reply> = [],
   pub readonly ignored: List<Ignored> = [],
-  requests: Map<TransactionId, Request> = Map(),
+  requests: Requests = Map(),
   is_ipv6: Bool? = none,  // This is none until a line has given an address.
 }
+  claim @line_count == @lines.size
 
-pub fn Saved.new() -> Saved { Saved {} }
+  // These have just what the file has: nothing is made up, changed or left out.
+  claim every own: Endpoint { (@local == own) == format.has_local(@lines, own) }
+  claim every contact: Contact {
+    @contacts.has(contact) == format.has_contact(@lines, contact)
+  }
+  claim every reply: Reply {
+    @replies.has(reply) == format.has_usable(@lines, @local, reply)
+  }
+
+  // A datagram that was received is either used or listed as ignored, and never both.
+  claim every line: Size {
+    @ignored.any(each => each.line == line)
+      == (1 <= line <= @lines.size
+        and format.is_received(@lines[line - 1])
+        and not @replies.any(reply => reply.line == line))
+  }
+
+  claim are_requests_in(@requests, @lines)
+  claim if @is_ipv6 is some(is_ipv6) {
+    (any line in @lines { format.endpoint_on(line) is not none }) and every line in @lines {
+      if format.endpoint_on(line) is some(endpoint) { (endpoint.address is :v6(_, _)) == is_ipv6 }
+    }
+  } else {
+    every line in @lines { format.endpoint_on(line) is none }
+  }
+
+type Requests = Map<TransactionId, Request>
+
+spec fn are_requests_in(requests: Requests, lines: [[u8]]) -> Bool {
+  every id: TransactionId {
+    if requests.get(id) is some(request) {
+      format.is_first_asked(lines, id, request.line, request.server)
+        and request.went_elsewhere_too
+          == format.asks_elsewhere(lines, lines.size, id, request.server)
+    } else {
+      every line in lines { format.server_asked(line, id) is none }
+    }
+  }
+}
+
+pub fn Saved.new() -> Saved {
+  claim result.lines.is_empty()
+
+  Saved {}
+}
 
 // Counts the requests for a reply from another port or address that got nothing back.
 pub fn Saved.unanswered_changes(self) -> Int {
   @requests.count((_, request) => request.wants_change and not request.is_answered)
 }
 
-pub fn Saved.add_line(edit self, line: Size, text: [u8]) fails BadLine {
+pub fn Saved.add_line(edit self, text: [u8]) fails BadLine {
+  claim succeeds == format.may_follow(old @lines, text)
+  claim @lines == if succeeds { old @lines + [text] } else { old @lines }
+
   parsed = entry.parse(text)
   if parsed is :local(_) and @is_ipv6 is not none { fail :late_local }
   if parsed.endpoint() is some(endpoint) {
@@ -50,35 +101,39 @@ pub fn Saved.add_line(edit self, line: Size, text: [u8]) fails BadLine {
     @is_ipv6 = is_ipv6
   }
 
+  prove every reply in @replies { reply.line <= @line_count }
+  prove every each in @ignored { each.line <= @line_count }
+  @line_count += 1
+  line = @line_count
   match parsed {
     :blank => {}
     :local(local) => if local.address.scope() is not :unspecified { @local = local }
-    :sent(server, datagram) => @add_sent(line, server, datagram)
-    :received(sender, datagram) => @add_received(line, sender, datagram)
+    :sent(server, datagram) => {
+      @contacts.push(Contact { line, to: server })
+      add_request(edit @requests, line, server, datagram)
+    }
+    :received(sender, datagram) => {
+      @replies.push(read_reply(edit @requests, @local, line, sender, datagram)) catch e {
+        reason = match e {
+          stun.Malformed(malformed) => malformed.message
+          Unusable(unusable) => unusable.message
+        }
+
+        @ignored.push(Ignored { line, reason })
+      }
+    }
   }
+
+  @lines = proof_only(@lines + [text])
 }
 
-fn Saved.add_sent(edit self, line: Size, server: Endpoint, datagram: [u8]) {
-  @contacts.push(Contact { line, to: server })
+fn add_request(edit requests: Requests, line: Size, server: Endpoint, datagram: [u8]) {
   message = stun.parse(datagram) catch _ { return }  // The socket may carry other traffic too.
   if message.type_number != MessageType.binding_request.number { return }
 
   wants_change = message.change() is some(change) and (change.other_port or change.other_address)
-  edit request = @requests.get_or_insert(message.id, Request { line, server, wants_change })
+  edit request = requests.get_or_insert(message.id, Request { line, server, wants_change })
   if request.server != server { request.went_elsewhere_too = true }
-}
-
-fn Saved.add_received(edit self, line: Size, sender: Endpoint, datagram: [u8]) {
-  reply = @read_reply(line, sender, datagram) catch e {
-    reason = match e {
-      stun.Malformed(malformed) => malformed.message
-      Unusable(unusable) => unusable.message
-    }
-
-    return @ignored.push(Ignored { line, reason })
-  }
-
-  @replies.push(reply)
 }
 
 table Unusable | message: Str {
@@ -89,16 +144,24 @@ table Unusable | message: Str {
   maybe_inside | "the server saw a private address, so it may be on this side of the router"
 }
 
-fn Saved.read_reply(edit self, line: Size, sender: Endpoint, datagram: [u8]) -> Reply {
+fn read_reply(
+  edit requests: Requests,
+  local: Endpoint?,
+  line: Size,
+  sender: Endpoint,
+  datagram: [u8],
+) -> Reply {
+  claim if succeeds { result.line == line }
+
   message = stun.parse(datagram)
-  edit request = @requests.get(message.id) else fail Unusable.unrequested
+  edit request = requests.get(message.id) else fail Unusable.unrequested
   request.is_answered = true
   if message.type_number != MessageType.binding_success.number { fail Unusable.not_success }
   if request.went_elsewhere_too { fail Unusable.ambiguous }
 
   value = message.value_of(:xor_mapped_address) else fail Unusable.no_address
   seen_as = unmapped(stun.decode_address(value, message.id) else fail Unusable.no_address)
-  if may_be_inside(seen_as, @local) { fail Unusable.maybe_inside }
+  if may_be_inside(seen_as, local) { fail Unusable.maybe_inside }
   Reply { line, asked_at: request.line, server: request.server, sender, seen_as }
 }
 

@@ -27,7 +27,7 @@ pub fn exchange(id: u8, to: Str, seen_as: Str) -> Text {
 
 pub fn load(lines: [Text]) -> Saved {
   var result = Saved.new()
-  for index, line in lines.join("\n").lines() { result.add_line(index + 1, line) }
+  for line in lines.join("\n").lines() { result.add_line(line) }
 
   result
 }
