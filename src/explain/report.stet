@@ -1,43 +1,128 @@
 // Puts what the saved replies show into words.
-import addr { Endpoint }
-import ./router { Behavior, Finding, Objection }
-import ./saved { Reply, Saved }
+import ./router { Answer, Behavior, Finding, Objection }
+import ./saved { Ignored, Reply, Saved }
 
 // A heading, and the lines that are indented below it.
-fn section(heading: Str, details: [Text] = []) -> Text {
-  "{heading}\n" + details.map(detail => "  {detail}\n").join("")
+data Section { heading: Text, details: List<Text> }
+
+// Claims spell the answers out for themselves, so that they judge the code's names and titles too.
+spec fn word_for(answer: Answer) -> Str {
+  match answer {
+    :yes => "yes"
+    :no => "no"
+    :undetermined => "undetermined"
+  }
+}
+
+spec fn title_for(verdict: Behavior?) -> Str {
+  match verdict {
+    some(:independent) => "endpoint-independent"
+    some(:by_address) => "address-dependent"
+    some(:by_address_and_port) => "address-and-port-dependent"
+    none => "undetermined"
+  }
+}
+
+// Whether the section gives the finding's verdict, and then its details.
+spec fn Section.states(self, label: Str, other_end: Str, finding: Finding) -> Bool {
+  @heading == "{label}: {title_for(finding.verdict())}"
+    and are_details_of(finding, other_end, @details)
+}
+
+// Whether the lines begin with both of the finding's answers, and rule out just what it does.
+spec fn are_details_of(finding: Finding, other_end: Str, lines: [Text]) -> Bool {
+  lines.size >= 2
+    and lines[0] == "Depends on the {other_end}'s port: {word_for(finding.answer(:port))}"
+    and lines[1] == "Depends on the {other_end}'s IP address: {word_for(finding.answer(:address))}"
+    and every behavior: Behavior {
+      finding.objections.has(behavior) == any line in lines { rules_out(line, behavior) }
+    }
+}
+
+spec fn rules_out(line: [u8], behavior: Behavior) -> Bool {
+  line.starts_with("It isn't {title_for(behavior)}:")
+}
+
+spec fn Section.layout(self) -> [u8] {
+  "{@heading}\n".bytes + @details.flat_map(detail => "  {detail}\n".bytes)
 }
 
 pub fn explain(record: Saved) -> Text {
-  addresses = Set.of(record.replies.map(reply => reply.seen_as)).keys()
-  var text = public_address(addresses)
-    + translation(record)
-    + mapping(record, addresses.size > 1)
-    + filtering(record)
-  for each in record.ignored { text.add("Ignored line {each.line}: {each.reason}.\n") }
+  claim result
+    == public_address(record).layout()
+      + translation(record).layout()
+      + mapping(record).layout()
+      + filtering(record).layout()
+      + record.ignored.flat_map(each => "Ignored line {each.line}: {each.reason}.\n".bytes)
+
+  public_address(record).text()
+    + translation(record).text()
+    + mapping(record).text()
+    + filtering(record).text()
+    + list_ignored(record.ignored)
+}
+
+fn list_ignored(ignored: [Ignored]) -> Text {
+  claim result == ignored.flat_map(each => "Ignored line {each.line}: {each.reason}.\n".bytes)
+
+  var text = ""
+  for each in ignored { text.add("Ignored line {each.line}: {each.reason}.\n") }
 
   text
 }
 
-fn public_address(addresses: [Endpoint]) -> Text {
+fn Section.text(self) -> Text {
+  claim result == @layout()
+
+  var text = "{@heading}\n"
+  for detail in @details { text.add("  {detail}\n") }
+
+  text
+}
+
+fn public_address(record: Saved) -> Section {
+  // One public address is only given if every usable reply has it.
+  claim match record.replies.first() {
+    none => result.heading == "Public address: undetermined"
+    some(first) if record.replies.all(reply => reply.seen_as == first.seen_as) =>
+      result.heading == "Public address: {first.seen_as}"
+    some(_) => result.heading == "Public address: varies"
+      and (every reply in record.replies { result.details.has("{reply.seen_as}") })
+      and every detail in result.details {
+        any reply in record.replies { detail == "{reply.seen_as}" }
+      }
+  }
+
+  addresses = Set.of(record.replies.map(reply => reply.seen_as)).keys()
+  prove every reply in record.replies { addresses.has(reply.seen_as) }
   match addresses {
-    [] => section("Public address: undetermined", ["There's no usable reply."])
-    [only] => section("Public address: {only}")
-    else => section("Public address: varies", addresses.map(each => "{each}"))
+    [] => Section { heading: "Public address: undetermined", details: ["There's no usable reply."] }
+    [only] => Section { heading: "Public address: {only}", details: [] }
+    else => Section { heading: "Public address: varies", details: addresses.map(each => "{each}") }
   }
 }
 
-fn translation(record: Saved) -> Text {
+fn translation(record: Saved) -> Section {
+  claim result.heading
+    == "Translation: {word_for(router.translation(record.local, record.replies))}"
+
   detail = if record.local is some(own) {
     "The device's own address is {own}."
   } else {
     "No `local` line gives the device's own address."
   }
 
-  section("Translation: {router.translation(record.local, record.replies).name}", [detail])
+  Section {
+    heading: "Translation: {router.translation(record.local, record.replies).name}",
+    details: [detail],
+  }
 }
 
-fn mapping(record: Saved, has_varied: Bool) -> Text {
+fn mapping(record: Saved) -> Section {
+  spec found = router.mapping(record.replies)
+  claim result.states("Mapping (the public address that a server sees)", "server", found)
+
+  has_varied = record.replies.any(reply => reply.seen_as != record.replies[0].seen_as)
   finding = router.mapping(record.replies)
   var details = findings(finding, "server")
   if finding.possible().is_empty() {
@@ -53,10 +138,16 @@ fn mapping(record: Saved, has_varied: Bool) -> Text {
     details.push("To learn more, ask one IP address, then another, and then the first again.")
   }
 
-  section("Mapping (the public address that a server sees): {verdict(finding)}", details)
+  Section {
+    heading: "Mapping (the public address that a server sees): {verdict(finding)}",
+    details,
+  }
 }
 
-fn filtering(record: Saved) -> Text {
+fn filtering(record: Saved) -> Section {
+  spec found = router.filtering(record.contacts, record.replies)
+  claim result.states("Filtering (whose datagrams are let in)", "sender", found)
+
   finding = router.filtering(record.contacts, record.replies)
   var details = findings(finding, "sender")
   unanswered = record.unanswered_changes()
@@ -71,12 +162,18 @@ fn filtering(record: Saved) -> Text {
     details.push("To learn more, ask a server that can reply from a second IP address.")
   }
 
-  section("Filtering (whose datagrams are let in): {verdict(finding)}", details)
+  Section { heading: "Filtering (whose datagrams are let in): {verdict(finding)}", details }
 }
 
-fn verdict(finding: Finding) -> Str { finding.verdict()?.title else "undetermined" }
+fn verdict(finding: Finding) -> Str {
+  claim result == title_for(finding.verdict())
+
+  finding.verdict()?.title else "undetermined"
+}
 
 fn findings(finding: Finding, other_end: Str) -> List<Text> {
+  claim are_details_of(finding, other_end, result)
+
   var lines: List<Text> = [
     "Depends on the {other_end}'s port: {finding.answer(:port).name}",
     "Depends on the {other_end}'s IP address: {finding.answer(:address).name}",
@@ -87,6 +184,8 @@ fn findings(finding: Finding, other_end: Str) -> List<Text> {
 }
 
 fn ruled_out(behavior: Behavior, objection: Objection) -> Text {
+  claim every named: Behavior { rules_out(result, named) == (named == behavior) }
+
   reason = match objection {
     :one_mapping(a, b) =>
       "{a.server} and {b.server} saw the same address (lines {a.line} and {b.line})"
