@@ -14,10 +14,42 @@ data Options {
 
 Options is cli.Cli { file as "FILE" }
 
+spec fn lines_read() -> List<List<u8>> {
+  io.Reader.read_line.calls.filter_map(call => call.result else none)
+}
+
+// A line at a time, since the file may have all the other traffic of a call too.
+fn add_lines(edit record: Saved, take input: io.Reader) {
+  // Each line that's read is added, in order, up to the end of the input.
+  claim if succeeds {
+    record.lines == old record.lines + lines_read() and last io.Reader.read_line returned none
+  }
+
+  while input.read_line() is some(line) { record.add_line(line) }
+}
+
 fn main() -> u8 {
+  // The record is of the input that was asked for, and nothing else.
+  claim before add_lines(record, input) {
+    record.lines.is_empty() and any cli.read<Options>(_, _, _, _, _) returned options {
+      any io.reader_or_stdin(path) returned opened {
+        path == options.file?.path() and identical(opened, input)
+      }
+    }
+  }
+
+  // Its explanation is printed once all of it has been read, and only then.
+  claim before io.write_stdout(text) {
+    any add_lines(record, _) returned _ { text == report.explain(record) }
+  }
+
+  claim io.write_stdout.calls.size == if add_lines returned _ { 1 } else { 0 }
+  claim never uses Stdout except [io.write_stdout, cli.read, cli.report]
+  claim if result == 0 { io.write_stdout returned _ or cli.report called }
+
   options = cli.read<Options>("explain") catch e { return cli.report(e) }
   var record = Saved.new()
-  io.reader_or_stdin(options.file?.path()).each_line(line => record.add_line(line)) catch e {
+  add_lines(edit record, io.reader_or_stdin(options.file?.path())) catch e {
     return match e {
       entry.BadLine(problem) =>
         io.report(1, "explain: line {record.line_count + 1}: {problem.message}")

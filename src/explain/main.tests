@@ -15,6 +15,14 @@ test "saved replies are read from a file, or from standard input" {
   })
 }
 
+test "a byte order mark is dropped, and blank lines and comments are counted" {
+  scenarios.run(main, autostart: false, () => {
+    result = run_command("", input: "\u{feff}# first\n\n{received(1, server, public)}\n")
+    expect result.exit_code == 0
+      and result.stdout.ends_with("Ignored line 3: it answers no earlier request.\n")
+  })
+}
+
 test "a bad line or a missing file is an error, and nothing is explained" {
   scenarios.run(main, autostart: false, () => {
     expect run_command("", input: "{exchange(1, server, public)}\nsent {server} xyz")
