@@ -97,7 +97,16 @@ test "the two ports have to differ, and can't be 0" {
 
 test "a port that's taken is reported" {
   with_server(() => {
-    result = run_command("--host 127.0.0.1 --port 9000 --other-port 8091")
+    ports = each("--port 9000 --other-port 8091", "--port 8091 --other-port 9000")
+    result = run_command("--host 127.0.0.1 {ports}")
     expect result.exit_code == 1 and result.stdout == "" and result.stderr.contains("8091")
+  })
+}
+
+test "if a socket fails, the server says so and doesn't carry on with one port" {
+  scenarios.run(main, autostart: false, () => {
+    Datagrams.receive.answer_next(:failed(:closed))
+    result = run_command("--host 127.0.0.1")
+    expect result.exit_code == 1 and result.stderr.contains("a socket failed")
   })
 }

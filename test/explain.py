@@ -8,13 +8,13 @@ import sys
 from pathlib import Path
 
 PORTS = [str(int(os.environ["PORT"]) + i) for i in range(2)]
+EXPLAIN = os.path.join(os.environ["BIN"], "explain")
 CALLER = Path(__file__).resolve().parent.parent / "examples" / "save_replies.py"
 
 
 def explain(text):
     Path("replies.txt").write_text(text)
-    command = [os.path.join(os.environ["BIN"], "explain"), "replies.txt"]
-    return subprocess.check_output(command, text=True, timeout=50)
+    return subprocess.check_output([EXPLAIN, "replies.txt"], text=True, timeout=50)
 
 
 def save_real_replies():
@@ -38,6 +38,11 @@ report = explain("local 192.168.1.20:40000\n" + rest)
 assert report.startswith(f"Public address: {local.split()[1]}\nTranslation: yes\n"), report
 assert "server's port: no" in report and "sender's port: no" in report, report
 assert "server's IP address: undetermined" in report and "Ignored" not in report, report
+
+# An explanation that can't be written isn't a success.
+with open("/dev/full", "w") as full:
+    ended = subprocess.run([EXPLAIN, "replies.txt"], stdout=full, stderr=subprocess.PIPE, timeout=50)
+assert ended.returncode == 1 and ended.stderr.startswith(b"explain: "), ended
 
 
 def exchange(identifier, number):

@@ -25,6 +25,8 @@ fn add_lines(edit record: Saved, take input: io.Reader) {
     record.lines == old record.lines + lines_read() and last io.Reader.read_line returned none
   }
 
+  claim fails == (io.Reader.read_line failed _ or Saved.add_line failed _)
+
   while input.read_line() is some(line) { record.add_line(line) }
 }
 
@@ -45,7 +47,10 @@ fn main() -> u8 {
 
   claim io.write_stdout.calls.size == if add_lines returned _ { 1 } else { 0 }
   claim never uses Stdout except [io.write_stdout, cli.read, cli.report]
-  claim if result == 0 { io.write_stdout returned _ or cli.report called }
+
+  // It only gives up on a bad option, input that it can't read or output that it can't write.
+  claim cli.read failed _ or io.reader_or_stdin failed _ or add_lines called
+  claim cli.read failed _ or result == if io.write_stdout returned _ { 0 } else { 1 }
 
   options = cli.read<Options>("explain") catch e { return cli.report(e) }
   var record = Saved.new()

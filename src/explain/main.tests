@@ -23,6 +23,13 @@ test "a byte order mark is dropped, and blank lines and comments are counted" {
   })
 }
 
+test "a bad option exits with 2" {
+  scenarios.run(main, autostart: false, () => {
+    result = run_command(each("--nothing", "one.txt two.txt"))
+    expect result.exit_code == 2 and result.stdout == ""
+  })
+}
+
 test "a bad line or a missing file is an error, and nothing is explained" {
   scenarios.run(main, autostart: false, () => {
     expect run_command("", input: "{exchange(1, server, public)}\nsent {server} xyz")
