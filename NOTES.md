@@ -19,7 +19,8 @@
    server.
 6. Nobody can use the server to flood me: a request gets one reply, to its sender, and hardly
    larger than itself.
-7. The explanation says undetermined whenever my saved replies can't settle the question.
+7. The explanation says undetermined whenever my saved replies can't settle the question, however
+   my datagrams were lost, delayed or repeated.
 
 ## Other rules
 - A request in the form of RFC 3489, with no magic cookie, gets no reply.
@@ -35,7 +36,7 @@
 - Only the first CHANGE-REQUEST counts. One that asks for another address gets error 420, which
   names it, and one that isn't four bytes long gets error 400.
 - The explanation ignores a reply that's damaged, is an error, answers no earlier request, or has an
-  identifier that was sent to two servers. It lists each one that it ignored.
+  identifier that had been sent to two servers by then. It lists each one that it ignored.
 - It also ignores a reply that shows a private, link-local or loopback address, unless the `local`
   line has a different one, since that reply may never have crossed a router.
 - Saved replies are from one socket, so they can't mix IPv4 with IPv6. An IPv4-mapped address counts

@@ -36,7 +36,8 @@ undetermined. Here's a sample that has one:
 One server can settle the questions about ports. To show that the server's IP address makes no
 difference to mapping, ask two servers from the same socket. For filtering, that takes a server
 that can reply from a second address, which this one can't. Silence never settles anything, since a
-reply that the router stopped looks like one that was lost.
+reply that the router stopped looks like one that was lost. Give each question a new transaction
+identifier, since a reply to one that's reused could be a late copy of the first.
 
 ## Saved replies
 A file is the record of one socket, in order, with each datagram in hex. `#` begins a comment.
@@ -53,32 +54,69 @@ outside the router, and that the router has one of RFC 4787's three behaviors an
 public address that it dropped while the file was being made.
 
 ## What's proved
-For every datagram and source address, the code that works out the reply doesn't crash, and:
+**The reply.** For every datagram and source address, the code that works it out doesn't crash, and:
 - It answers just the intact binding requests. A checksum, if there is one, has to be right.
 - The transaction identifier comes back unchanged.
 - The reply's address decodes to exactly the source, unless the request has an unknown required
-  attribute, asks for another IP address, or has a CHANGE-REQUEST of the wrong size. Those get errors.
+  attribute or asks for another IP address, which get error 420, or else has a CHANGE-REQUEST of the
+  wrong size, which gets error 400.
 - An error names every unknown required attribute, and CHANGE-REQUEST if that asks for another IP
   address. It names nothing else.
-- The other port is chosen exactly when a successful request asks for it.
-- The reply is at most 40 bytes larger than the request. It's sent at most once, and only to the sender.
+- The reply is itself intact: its attributes are whole, and it has a right checksum just when the
+  request had one. It isn't a request, so two servers can't be made to answer each other.
+- The reply is at most 40 bytes larger than the request.
 
-Given the replies that `explain` has read, it rules out a behavior exactly when a router that has
-it couldn't have produced them. It says yes or no only if some behavior is left and all that are
-left agree, and names a behavior only if it's the last one. Otherwise it says undetermined. It also
-says so of translation, unless it has both a reply and the device's own address.
+**Sending it.** The two sockets are at the ports that the options name. Each intact request that
+one receives is answered once, to its sender, and nothing else is sent. The reply leaves by the other
+socket exactly when a successful request asks for that. A socket's loop only returns if the system
+fails or cancels a receive. The proof stops at the calls to the system, which may still lose a reply.
+
+**Reading saved replies.** `explain` takes every line of its input, in order, and accepts just the
+files that have the form above and in NOTES.md.
+- It uses a reply exactly when the file has it and NOTES.md's rules allow it. The reply's address,
+  its sender, and where and when its request first went are those in the file.
+- Every other `received` line is listed as ignored. Each `sent` line counts as a contact, and the
+  device's own address is the one on the `local` line.
+
+**Drawing conclusions.** A behavior is ruled out exactly when the replies have one of these:
+- For mapping, one public address that was seen by servers that the behavior tells apart.
+- For mapping, two public addresses that were each in use before the other, for servers that it
+  doesn't tell apart. One request counts as before another if it was answered before the other was
+  first sent.
+- For filtering, a reply that the behavior would have stopped, given all that had been sent by then.
+
+Under the assumptions above, no loss, delay, repeat or forgotten mapping rules out the router's real
+mapping behavior. An answer is yes or no just when some behavior is left and all that are left
+agree, and a behavior is named just when it's the last one. Otherwise it's undetermined. Translation
+is undetermined without both a reply and the device's own address, and is otherwise yes just when
+some reply shows another address.
+
+**Printing them.** The four headings, the "Depends on" answers and the behaviors that it says the
+router "isn't" are the ones that were found. It only gives one public address if every usable reply
+has it. The explanation is printed once, after the whole input has been read and accepted.
+
+The proofs rely on Stet's library: its CRC-32, its sort, its splitting of input into lines, and its
+reading, classifying and printing of IP addresses. That the definitions in share/rfc.stet and
+src/explain/format.stet match the RFCs and these pages is for a reader to check.
 
 ## What's only tested
-- Receiving datagrams, sending from the chosen port and address, starting and stopping. These run on
-  a simulated network and on real sockets, with the largest requests and under a flood.
-- The checksum and padding of replies, against the samples of RFC 5769 and a client in Python.
-- Reading a saved file, choosing which replies to ignore, and wording the explanation. These run
-  against simulated routers that lose, repeat and forget. No real router has been tried.
+- Starting both sockets' loops, stopping, and what the system does with a datagram, such as sending
+  it from the IP address that was asked. These run on a simulated network and on real sockets, with
+  the largest requests, callers that vanish, and a flood.
+- That an error lists its attributes once each and in order, its wording, and that padding is zeros.
+  The format is also tried against the samples of RFC 5769 and a client in Python.
+- The rest of the explanation's words: the advice, the count of unanswered requests, the addresses
+  and lines that it cites as evidence, and the reason that it gives for ignoring or refusing a line.
+- That a full round of requests settles what it should. The whole explanation runs against simulated
+  networks that lose, delay and repeat datagrams on both sides of a router that forgets. They have a
+  translating router, a firewall or neither, IPv4 or IPv6, and servers that can or can't reply from
+  a second address. No real router has been tried.
 
 The server has no rate limit, and a forged sender address gets a reply like any other.
 
 ## Where things are
 - share/stun.stet is the wire format, and share/rfc.stet has the definitions that claims judge it by.
 - src/binding.stet works out a reply, and src/main.stet has the sockets.
-- In src/explain, saved.stet reads a file, router.stet draws conclusions and report.stet words them.
+- In src/explain, entry.stet reads a line and saved.stet matches replies to requests, and claims
+  judge both by format.stet. router.stet draws conclusions, and report.stet words them.
 - NOTES.md has the rules, and the open questions about the spec.
