@@ -1,0 +1,51 @@
+#!/usr/bin/env python3
+"""Sends the built server datagrams from senders that no socket could have, over loopback."""
+import os
+import socket
+import struct
+import subprocess
+import sys
+from pathlib import Path
+
+PORTS = (int(os.environ["PORT"]), int(os.environ["PORT"]) + 1)
+REQUEST = bytes.fromhex("0001 0000 2112a442") + b"twelve bytes"
+SENDERS = [("::", 0), ("::", 40000), ("::1", 0), *(("::1", port) for port in PORTS)]
+
+
+def forge(sender, port, payload):
+    """Returns an IPv6 packet that has a UDP datagram for this port of ::1."""
+    addresses = b"".join(socket.inet_pton(socket.AF_INET6, host) for host in (sender[0], "::1"))
+    size = 8 + len(payload)
+    header = struct.pack(">HHH", sender[1], port, size)
+    covered = addresses + struct.pack(">II", size, socket.IPPROTO_UDP) + header + payload
+    checksum = 0xFFFF - int.from_bytes(covered, "big") % 0xFFFF
+    datagram = header + struct.pack(">H", checksum) + payload
+    return struct.pack(">IHBB", 6 << 28, size, socket.IPPROTO_UDP, 64) + addresses + datagram
+
+
+try:
+    raw = socket.socket(socket.AF_INET6, socket.SOCK_RAW, socket.IPPROTO_RAW)
+    caller = socket.socket(socket.AF_INET6, socket.SOCK_DGRAM)
+    caller.bind(("::1", 0))
+except OSError as error:
+    Path(os.environ["SKIP_FILE"]).write_text(f"this needs a raw IPv6 socket: {error}")
+    sys.exit()
+
+caller.settimeout(10)
+arguments = ["--host", "::1", "--port", str(PORTS[0]), "--other-port", str(PORTS[1])]
+with subprocess.Popen([os.environ["PROGRAM"], *arguments], stdout=subprocess.PIPE) as server:
+    try:
+        assert server.stdout.readline().startswith(b"listening")
+        for port in PORTS:
+            for sender in SENDERS:
+                for payload in (b"", REQUEST):
+                    raw.sendto(forge(sender, port, payload), ("::1", 0))
+
+            # This one names our own socket, so its reply shows that the forgeries do arrive.
+            raw.sendto(forge(caller.getsockname(), port, REQUEST), ("::1", 0))
+            reply = caller.recv(65535)
+            assert reply[:2] == b"\1\1" and reply[4:20] == REQUEST[4:]
+        server.terminate()
+        assert server.wait(10) == 0
+    finally:
+        server.kill()
