@@ -1,5 +1,5 @@
 // A STUN server that tells each caller how its address looks from outside.
-must only panic explicitly
+must not panic
 
 import cli
 import error
