@@ -23,7 +23,8 @@
    my datagrams were lost, delayed or repeated.
 
 ## Other rules
-- A request in the form of RFC 3489, with no magic cookie, gets no reply.
+- A request in the form of RFC 3489, with no magic cookie, gets no reply. Nor does one from
+  [::]:0, which is no address.
 - The required attributes of RFC 8489 are known, and ignored in a request. So credentials are
   neither checked nor refused. Those of ICE and TURN, PADDING and RESPONSE-PORT are unknown.
 - An error lists each unknown attribute once, in ascending order. That includes any that follow

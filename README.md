@@ -67,9 +67,10 @@ public address that it dropped while the file was being made.
 - The reply is at most 40 bytes larger than the request.
 
 **Sending it.** The two sockets are at the ports that the options name. Each intact request that
-one receives is answered once, to its sender, and nothing else is sent. The reply leaves by the other
-socket exactly when a successful request asks for that. A socket's loop only returns if the system
-fails or cancels a receive. The proof stops at the calls to the system, which may still lose a reply.
+one receives is answered once, to its sender, if that has an address. Nothing else is sent. The reply
+leaves by the other socket exactly when a successful request asks for that. No datagram or sender
+makes the server panic, and a socket's loop only returns if the system fails or cancels a receive.
+The proof stops at the calls to the system, which may still lose a reply.
 
 **Reading saved replies.** `explain` takes every line of its input, in order, and accepts just the
 files that have the form above and in NOTES.md.
@@ -102,7 +103,7 @@ src/explain/format.stet match the RFCs and these pages is for a reader to check.
 ## What's only tested
 - Starting both sockets' loops, stopping, and what the system does with a datagram, such as sending
   it from the IP address that was asked. These run on a simulated network and on real sockets, with
-  the largest requests, callers that vanish, and a flood.
+  the largest requests, callers that vanish, forged senders, and a flood.
 - That an error lists its attributes once each and in order, its wording, and that padding is zeros.
   The format is also tried against the samples of RFC 5769 and a client in Python.
 - The rest of the explanation's words: the advice, the count of unanswered requests, the addresses

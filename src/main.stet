@@ -61,8 +61,9 @@ fn serve(socket: net.Socket, other: net.Socket) {
 }
 
 fn answer(socket: net.Socket, other: net.Socket, received: sockets.Received, datagram: [u8]) {
-  // An intact request gets one reply, and anything else gets none.
-  claim Datagrams.reply_from.calls.size == if rfc.is_binding_request(datagram) { 1 } else { 0 }
+  // An intact request from a sender that has an address gets one reply. Anything else gets none.
+  spec is_due = rfc.is_binding_request(datagram) and received.sender.endpoint() is not none
+  claim Datagrams.reply_from.calls.size == if is_due { 1 } else { 0 }
 
   // It's the reply for the sender's address. It goes there, from the IP address that was asked.
   claim before Datagrams.reply_from(_, to, at, bytes) {
@@ -82,7 +83,8 @@ fn answer(socket: net.Socket, other: net.Socket, received: sockets.Received, dat
     }
   }
 
-  source = received.sender.endpoint() else panic("a UDP sender has an IP address")
+  // A forged datagram from [::]:0 has no address, so there's nobody to answer.
+  source = received.sender.endpoint() else return
   reply = binding.respond(datagram, source) else return
 
   // A reply that can't be sent is like one that's lost, and the caller will ask again.
