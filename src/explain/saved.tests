@@ -64,6 +64,18 @@ test "a private address only counts if it's known not to be the device's own" {
   expect load(["local 10.0.0.2:5000", exchange(1, server, inside)]).replies.size == 1
 }
 
+test "a server that may be inside the router isn't believed" {
+  (own, nearby) = each(
+    ("100.64.1.20:40000", "100.64.0.1:3478"),  // A carrier's network, or a VPN.
+    ("100.127.255.254:40000", server),
+    ("192.0.0.4:40000", server),
+    ("[2001:db8::20]:40000", "[fd00::21]:3478"),      // A server on the LAN.
+    ("[2001:db8::20]:40000", "[2001:db8::20]:3478"),  // One on the device.
+  )
+  local = each("", "local {own}")
+  expect reason_for([local, sent(1, nearby), received(1, nearby, own)]).contains("this side")
+}
+
 test "an IPv4-mapped address is the same as the plain one" {
   mapped = load([exchange(1, "[::ffff:198.51.100.1]:3478", "[::ffff:203.0.113.7]:62001")])
   expect mapped.replies == load([exchange(1, server, public)]).replies
