@@ -1,6 +1,6 @@
 // What the lines of a saved file mean, as README.md and NOTES.md have it. Claims use these
 // definitions to judge the code, so they share no function with it, and must stay that way.
-import addr { Endpoint }
+import addr { Addr, Endpoint }
 import codec
 import /share/rfc
 import ./saved { Contact, Reply }
@@ -82,10 +82,21 @@ pub spec fn shows(datagram: [u8], seen_as: Endpoint) -> Bool {
     and told.port == seen_as.port
 }
 
-// A private address only counts if it's known not to be the device's own.
-pub spec fn is_from_outside(seen_as: Endpoint, local: Endpoint?) -> Bool {
-  seen_as.address.scope() is not :private | :link_local | :loopback
-    or (local is some(own) and own != seen_as)
+// The ranges for documentation (RFC 5737 and RFC 3849) stand for public addresses.
+spec fn is_public(address: Addr) -> Bool {
+  address.scope() is :public or match address {
+    :v4(bits) =>
+      bits is 0xc000_0200..=0xc000_02ff | 0xc633_6400..=0xc633_64ff | 0xcb00_7100..=0xcb00_71ff
+    :v6(high, _) => 0x2001_0db8_0000_0000 <= high <= 0x2001_0db8_ffff_ffff
+  }
+}
+
+// A request has left the device's network if it was translated, or if it went from one public
+// address to another.
+pub spec fn is_from_outside(reply: Reply, local: Endpoint?) -> Bool {
+  (from, to) = (reply.seen_as.address, reply.server.address)
+  (local is some(own) and own != reply.seen_as)
+    or (is_public(from) and is_public(to) and from != to)
 }
 
 // Whether the file has this very reply, and it can be relied on.
@@ -97,7 +108,7 @@ pub spec fn has_usable(lines: [[u8]], local: Endpoint?, reply: Reply) -> Bool {
     and shows(datagram, reply.seen_as)
     and is_first_asked(lines, datagram[8..20], reply.asked_at, reply.server)
     and not asks_elsewhere(lines, reply.line, datagram[8..20], reply.server)
-    and is_from_outside(reply.seen_as, local)
+    and is_from_outside(reply, local)
 }
 
 pub spec fn has_contact(lines: [[u8]], contact: Contact) -> Bool {
