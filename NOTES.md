@@ -38,8 +38,10 @@
   names it, and one that isn't four bytes long gets error 400.
 - The explanation ignores a reply that's damaged, is an error, answers no earlier request, or has an
   identifier that had been sent to two servers by then. It lists each one that it ignored.
-- It also ignores a reply that shows a private, link-local or loopback address, unless the `local`
-  line has a different one, since that reply may never have crossed a router.
+- It also ignores a reply that may never have crossed a router. One that counts either shows another
+  address than the `local` line's, or shows a public IP address and answers a request to a different
+  public one. Private, carrier-grade NAT and other reserved ranges aren't public, but the sample
+  ranges of RFC 5737 and RFC 3849 are.
 - Saved replies are from one socket, so they can't mix IPv4 with IPv6. An IPv4-mapped address counts
   as IPv4. A `local` line has to come first, and one with 0.0.0.0 or :: counts as unknown.
 - Two public addresses only show that mapping depends on the server if each was in use before the

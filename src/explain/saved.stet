@@ -3,7 +3,7 @@
 //     local 192.168.1.20:40000
 //     sent 198.51.100.1:3478 000100002112a442…
 //     received 198.51.100.1:3478 0101000c2112a442…
-import addr { Endpoint }
+import addr { Addr, Endpoint }
 import /share/stun { MessageType, TransactionId }
 import ./entry { BadLine, unmapped }
 import ./format
@@ -141,7 +141,7 @@ table Unusable | message: Str {
   unrequested  | "it answers no earlier request"
   ambiguous    | "its transaction identifier was sent to more than one server"
   no_address   | "it has no valid XOR-MAPPED-ADDRESS"
-  maybe_inside | "the server saw a private address, so it may be on this side of the router"
+  maybe_inside | "the server may be on this side of the router"
 }
 
 fn read_reply(
@@ -161,12 +161,23 @@ fn read_reply(
 
   value = message.value_of(:xor_mapped_address) else fail Unusable.no_address
   seen_as = unmapped(stun.decode_address(value, message.id) else fail Unusable.no_address)
-  if may_be_inside(seen_as, local) { fail Unusable.maybe_inside }
+  if may_be_inside(request.server, seen_as, local) { fail Unusable.maybe_inside }
   Reply { line, asked_at: request.line, server: request.server, sender, seen_as }
 }
 
-// A server that sees the device's own private address says nothing about its router.
-fn may_be_inside(seen_as: Endpoint, local: Endpoint?) -> Bool {
-  is_private = seen_as.address.scope() is :private | :link_local | :loopback
-  is_private and (local is none or local == seen_as)
+// A server on the device, or on its own network, says nothing about its router.
+fn may_be_inside(server: Endpoint, seen_as: Endpoint, local: Endpoint?) -> Bool {
+  is_nearby =
+    server.address == seen_as.address or is_internal(server.address) or is_internal(seen_as.address)
+  is_nearby and (local is none or local == seen_as)
+}
+
+// The ranges for documentation aren't internal, since samples use them for public addresses.
+fn is_internal(address: Addr) -> Bool {
+  is_for_documentation = match address {
+    :v4(bits) => (bits >> 8) is 0xc0_0002 | 0xc6_3364 | 0xcb_0071  // RFC 5737
+    :v6(high, _) => (high >> 32) == 0x2001_0db8                    // RFC 3849
+  }
+
+  address.scope() is not :public and not is_for_documentation
 }

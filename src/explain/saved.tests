@@ -76,6 +76,17 @@ test "a server that may be inside the router isn't believed" {
   expect reason_for([local, sent(1, nearby), received(1, nearby, own)]).contains("this side")
 }
 
+test "a server that saw another address than the device's own is believed" {
+  nearby = each("100.64.0.1:3478", "203.0.113.7:3478")
+  expect load(["local 100.64.1.20:40000", exchange(1, nearby, public)]).replies.size == 1
+}
+
+test "a server is believed if it and the device have different public addresses" {
+  (own, far) =
+    each(("100.63.255.255:40000", "100.128.0.0:3478"), ("[2a00:1::20]:40000", "[2600:1::1]:3478"))
+  expect load([each("", "local {own}"), exchange(1, far, own)]).replies.size == 1
+}
+
 test "an IPv4-mapped address is the same as the plain one" {
   mapped = load([exchange(1, "[::ffff:198.51.100.1]:3478", "[::ffff:203.0.113.7]:62001")])
   expect mapped.replies == load([exchange(1, server, public)]).replies
