@@ -18,6 +18,12 @@ test "an empty file leaves everything undetermined" {
     """
 }
 
+test "a `local` line that no datagram could come from doesn't show translation" {
+  own = each("0.0.0.0:62001", "203.0.113.7:0", "224.0.0.251:62001")
+  expect explain(load(["local {own}", exchange(1, server, public)]))
+    .contains("Translation: undetermined\n")
+}
+
 test "a router with a public address for each port is explained" {
   record = load([
     "local 192.168.1.20:40000",
