@@ -48,10 +48,15 @@ pub spec fn may_follow(lines: [[u8]], next: [u8]) -> Bool {
   }
 }
 
+// A socket may be bound to other addresses too, and then the system chooses one to send from.
+spec fn can_be_a_source(endpoint: Endpoint) -> Bool {
+  endpoint.port > 0
+    and endpoint.address.scope() is :public | :private | :link_local | :loopback | :special
+}
+
 // Whether the file gives this as the device's own address.
 pub spec fn has_local(lines: [[u8]], own: Endpoint) -> Bool {
-  own.address.scope() is not :unspecified
-    and any line in lines { is_local(line) and endpoint_on(line) == own }
+  can_be_a_source(own) and any line in lines { is_local(line) and endpoint_on(line) == own }
 }
 
 // Where the line's datagram went, if it's a binding request with this identifier.
