@@ -43,7 +43,8 @@
   public one. Private, carrier-grade NAT and other reserved ranges aren't public, but the sample
   ranges of RFC 5737 and RFC 3849 are.
 - Saved replies are from one socket, so they can't mix IPv4 with IPv6. An IPv4-mapped address counts
-  as IPv4. A `local` line has to come first, and one with 0.0.0.0 or :: counts as unknown.
+  as IPv4. A `local` line has to come first, and one with 0.0.0.0, ::, a multicast address or port
+  0 counts as unknown.
 - Two public addresses only show that mapping depends on the server if each was in use before the
   other. Otherwise the router may have forgotten one and made another. Any datagram may be late or
   repeated, so one request only counts as before another if it was answered before the other's

@@ -107,7 +107,7 @@ pub fn Saved.add_line(edit self, text: [u8]) fails BadLine {
   line = @line_count
   match parsed {
     :blank => {}
-    :local(local) => if local.address.scope() is not :unspecified { @local = local }
+    :local(local) => if not is_wildcard(local) { @local = local }
     :sent(server, datagram) => {
       @contacts.push(Contact { line, to: server })
       add_request(edit @requests, line, server, datagram)
@@ -125,6 +125,11 @@ pub fn Saved.add_line(edit self, text: [u8]) fails BadLine {
   }
 
   @lines = proof_only(@lines + [text])
+}
+
+// A socket that's bound to one of these sends from an address that the system chooses.
+fn is_wildcard(local: Endpoint) -> Bool {
+  local.port == 0 or local.address.scope() is :unspecified | :multicast
 }
 
 fn add_request(edit requests: Requests, line: Size, server: Endpoint, datagram: [u8]) {
