@@ -101,3 +101,15 @@ test "silence is reported, and settles nothing" {
 
     """)
 }
+
+test "silence doesn't suggest filtering if the router needn't be the cause" {
+  before = each(
+    sent(1, server),  // The server may be down.
+    exchange(1, "198.51.100.2:3478", public),  // Only another server is known to be up.
+    "{sent(1, server, change_port)}\n{received(1, other_port, public)}",  // Other ports get in.
+    "{exchange(1, server, public)}\n{sent(2, other_port)}",  // Any router would let this one in.
+  )
+  text = explain(load([before, sent(3, server, change_port)]))
+  expect not text.contains("suggests filtering")
+  expect text.lines().last() is some(line) and line.starts_with("  To learn more")
+}
