@@ -269,13 +269,43 @@ fn check_against_arrivals(lines: [Text], network: Network) {
   expect (value_of(lines, "Depends on the sender's IP address") == "no") == new_host
   expect (value_of(lines, filtering_label) != "undetermined") == new_host
 
-  unanswered = network.requests.count(
+  unanswered = network.requests.filter(
     request => request.change != Change {}
       and not network.arrivals.any(each => each.reply.id == request.id)
   )
   silence = lines.first_where(line => line.ends_with("got none."))
-  expect silence?.words().first()?.to_int()
-    == if unanswered > 0 and not new_host { some(unanswered) } else { none }
+  blamed = silence?.words().first()?.to_int()
+  expect blamed == if unanswered.size > 0 and not new_host { some(unanswered.size) } else { none }
+  expect (blamed else 0) <= unanswered.count(request => network.may_stop(request, usable))
+}
+
+// Whether the request went to a server that's known to answer, and a router that lets in the
+// replies that arrived could have stopped the one that it asked for.
+fn Network.may_stop(self, request: Request, usable: [Arrival]) -> Bool {
+  sender = Remote {
+    second_host: request.to.second_host != request.change.other_address,
+    second_port: request.to.second_port != request.change.other_port,
+  }
+
+  @has_answered(request.to, usable)
+    and Kind.all.any(
+      kind => usable.all(each => lets_in(kind, each.contacted, each.reply.sender))
+        and not lets_in(kind, @contacted_by(request), sender)
+    )
+}
+
+fn lets_in(kind: Kind, contacted: [Remote], sender: Remote) -> Bool {
+  contacted.any(remote => is_same(kind, remote, sender))
+}
+
+fn Network.has_answered(self, server: Remote, usable: [Arrival]) -> Bool {
+  @requests.any(request => request.to == server and usable.any(each => each.reply.id == request.id))
+}
+
+// The servers that had been contacted once this request was first sent.
+fn Network.contacted_by(self, request: Request) -> List<Remote> {
+  at = @requests.find(request) else panic("it was sent")
+  @requests[..=at].map(each => each.to)
 }
 
 test "the explanation is never false" (setup: Setup, steps: List<Step>) {
