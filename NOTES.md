@@ -49,4 +49,7 @@
   other. Otherwise the router may have forgotten one and made another. Any datagram may be late or
   repeated, so one request only counts as before another if it was answered before the other's
   identifier was first sent.
+- An unanswered request for another port or address only suggests filtering if its server gave a
+  usable reply to some other request, no reply has settled that question, and the device hadn't yet
+  contacted another port of that host, or another host, whichever it asked for.
 - If the replies rule out all three of RFC 4787's behaviors, each answer about it is undetermined.

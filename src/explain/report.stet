@@ -150,8 +150,8 @@ fn filtering(record: Saved) -> Section {
 
   finding = router.filtering(record.contacts, record.replies)
   var details = findings(finding, "sender")
-  unanswered = record.unanswered_changes()
-  if finding.verdict() is none and unanswered > 0 {
+  unanswered = router.suspicious_silences(record, finding)
+  if unanswered > 0 {
     details.push(
       "{unanswered.with_noun("request", "requests")} for a reply from another port or address got none."
     )

@@ -1,6 +1,6 @@
 // Works out how a router behaves, by ruling out each behavior that the replies contradict.
 import addr { Addr, Endpoint }
-import ./saved { Contact, Reply }
+import ./saved { Contact, Reply, Saved }
 
 // The classes of RFC 4787, by what a router takes notice of in the other end's address.
 pub table Behavior    | heeds_address: Bool | heeds_port: Bool | title: Str {
@@ -364,6 +364,32 @@ fn uninvited_reply(behavior: Behavior, contacts: [Contact], replies: [Reply]) ->
   }
 
   none
+}
+
+// Counts the unanswered requests whose silence suggests filtering. That takes a server that's known
+// to answer, and a reply that a behavior which is still possible would have stopped.
+pub fn suspicious_silences(record: Saved, finding: Finding) -> Int {
+  unanswered = record.unanswered_changes()
+  answering = Set.of(record.replies.map(reply => reply.server))
+  var contacted = Map<Addr, Set<u16>>(), count = 0
+  for contact in record.contacts {
+    edit ports = contacted.get_or_insert(contact.to.address, Set())
+    ports.add(contact.to.port)
+    change = unanswered.get(contact.line) else continue
+
+    // The file doesn't say which other port or address the reply would have come from. So if the
+    // device had contacted any, that may have been the one.
+    is_first_port = ports.size == 1
+    may_be_stopped = if change.other_address {
+      contacted.size == 1 and finding.answer(:address) is :undetermined
+    } else {
+      is_first_port and finding.answer(:port) is :undetermined
+    }
+
+    if may_be_stopped and answering.has(contact.to) { count += 1 }
+  }
+
+  count
 }
 
 // Is the device's address changed on its way to the servers?

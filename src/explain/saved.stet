@@ -4,7 +4,7 @@
 //     sent 198.51.100.1:3478 000100002112a442…
 //     received 198.51.100.1:3478 0101000c2112a442…
 import addr { Addr, Endpoint }
-import /share/stun { MessageType, TransactionId }
+import /share/stun { Change, MessageType, TransactionId }
 import ./entry { BadLine, unmapped }
 import ./format
 
@@ -20,7 +20,7 @@ pub data Ignored { line: Size, reason: Text }
 type Request {
   line: Size,
   server: Endpoint,
-  wants_change: Bool,
+  change: Change,
   went_elsewhere_too: Bool = false,
   is_answered: Bool = false,
 }
@@ -84,9 +84,12 @@ pub fn Saved.new() -> Saved {
   Saved {}
 }
 
-// Counts the requests for a reply from another port or address that got nothing back.
-pub fn Saved.unanswered_changes(self) -> Int {
-  @requests.count((_, request) => request.wants_change and not request.is_answered)
+// The requests for a reply from another port or address that got nothing back, by the line on which
+// each was first sent.
+pub fn Saved.unanswered_changes(self) -> Map<Size, Change> {
+  unanswered =
+    @requests.values().filter(request => request.change != Change {} and not request.is_answered)
+  Map.of(unanswered, request => (request.line, request.change))
 }
 
 pub fn Saved.add_line(edit self, text: [u8]) fails BadLine {
@@ -136,8 +139,8 @@ fn add_request(edit requests: Requests, line: Size, server: Endpoint, datagram: 
   message = stun.parse(datagram) catch _ { return }  // The socket may carry other traffic too.
   if message.type_number != MessageType.binding_request.number { return }
 
-  wants_change = message.change() is some(change) and (change.other_port or change.other_address)
-  edit request = requests.get_or_insert(message.id, Request { line, server, wants_change })
+  change = message.change() else Change {}
+  edit request = requests.get_or_insert(message.id, Request { line, server, change })
   if request.server != server { request.went_elsewhere_too = true }
 }
 

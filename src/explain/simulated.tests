@@ -275,7 +275,17 @@ fn check_against_arrivals(lines: [Text], network: Network) {
   )
   silence = lines.first_where(line => line.ends_with("got none."))
   blamed = silence?.words().first()?.to_int()
-  expect blamed == if unanswered.size > 0 and not new_host { some(unanswered.size) } else { none }
+  suspicious = unanswered.count(request => {
+    others = network.contacted_by(request).filter(remote => remote != request.to)
+    network.has_answered(request.to, usable)
+      and if request.change.other_address {
+        not new_host and others.all(remote => is_same(:per_host, remote, request.to))
+      } else {
+        not new_port and not lets_in(:per_host, others, request.to)
+      }
+  })
+
+  expect blamed == if suspicious > 0 { some(suspicious) } else { none }
   expect (blamed else 0) <= unanswered.count(request => network.may_stop(request, usable))
 }
 
