@@ -9,6 +9,20 @@
   take for a second host. Callers have to know the second port.
 - **Who saves the replies, and in what form?** The spec doesn't say. The caller does, as a text file
   that also has the requests, since a reply alone doesn't show where its request went.
+- **Should a server that only seems to be outside be believed?** One with a public address on the
+  device's own IPv6 network gives "Translation: no", and says that other ports are let in. One
+  that's behind the same router, and is reached by that router's public address, can give the
+  router's LAN address as the public one. Both are believed today. Ignoring servers in the device's
+  /64, and every private address that a server sees, would stop most of that, but `explain` could
+  then no longer describe a router inside a larger private network.
+- **Should replies over two routes be compared?** If an IPv6 socket asks one server directly and
+  another through NAT64, they see two addresses, and mapping is said to depend on the server's IP
+  address, even if it doesn't on either route. The alternative is to refuse such a file.
+- **May a router go back to a public address that it dropped?** It's assumed not to. One that does,
+  with another address in between, gets a wrong verdict on mapping, or "No router behaves like
+  this". Without the assumption, no file could show that mapping depends on the server.
+- **Should the server limit its rate?** It doesn't, since many callers can share one router. So a
+  forger can aim replies at a third party, each up to 40 bytes larger than the request.
 
 ## Rules that must always hold
 1. The address that I'm told is exactly the one that my request came from.

@@ -51,7 +51,8 @@ undetermined, with 1 if it can't read the file or one of its lines, and with 2 f
 
 It assumes that the file has everything that the socket sent, that the servers are honest and are
 outside the router, and that the router has one of RFC 4787's three behaviors and doesn't reuse a
-public address that it dropped while the file was being made.
+public address that it dropped while the file was being made. It ignores some replies that may
+never have crossed the router, but it can't spot them all (see NOTES.md).
 
 ## What's proved
 **The reply.** For every datagram and source address, the code that works it out doesn't crash, and:
@@ -67,9 +68,9 @@ public address that it dropped while the file was being made.
 - The reply is at most 40 bytes larger than the request.
 
 **Sending it.** The two sockets are at the ports that the options name. Each intact request that
-one receives is answered once, to its sender, if that has an address. Nothing else is sent. The reply
-leaves by the other socket exactly when a successful request asks for that. No datagram or sender
-makes the server panic, and a socket's loop only returns if the system fails or cancels a receive.
+one receives is answered once, to its sender, if that has an address. Nothing else is sent. The
+reply leaves by the other socket exactly when a successful request asks for that. No datagram or
+sender crashes the server, and a socket's loop only returns if the system fails or cancels a receive.
 The proof stops at the calls to the system, which may still lose a reply.
 
 **Reading saved replies.** `explain` takes every line of its input, in order, and accepts just the
@@ -106,8 +107,8 @@ src/explain/format.stet match the RFCs and these pages is for a reader to check.
   the largest requests, callers that vanish, forged senders, and a flood.
 - That an error lists its attributes once each and in order, its wording, and that padding is zeros.
   The format is also tried against the samples of RFC 5769 and a client in Python.
-- The rest of the explanation's words: the advice, the count of unanswered requests, the addresses
-  and lines that it cites as evidence, and the reason that it gives for ignoring or refusing a line.
+- The rest of the explanation's words: the advice, which unanswered requests suggest filtering, the
+  addresses and lines that it cites as evidence, and its reason for ignoring or refusing a line.
 - That a full round of requests settles what it should. The whole explanation runs against simulated
   networks that lose, delay and repeat datagrams on both sides of a router that forgets. They have a
   translating router, a firewall or neither, IPv4 or IPv6, and servers that can or can't reply from
