@@ -114,6 +114,7 @@ pub fn Saved.add_line(edit self, text: [u8]) fails BadLine {
     :sent(server, datagram) => {
       @contacts.push(Contact { line, to: server })
       add_request(edit @requests, line, server, datagram)
+      prove are_requests_in(@requests, @lines + [text])
     }
     :received(sender, datagram) => {
       @replies.push(read_reply(edit @requests, @local, line, sender, datagram)) catch e {
