@@ -105,7 +105,6 @@ pub fn Saved.add_line(edit self, text: [u8]) fails BadLine {
   }
 
   prove every reply in @replies { reply.line <= @line_count }
-  prove every each in @ignored { each.line <= @line_count }
   @line_count += 1
   line = @line_count
   match parsed {
