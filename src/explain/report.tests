@@ -113,3 +113,70 @@ test "silence doesn't suggest filtering if the router needn't be the cause" {
   expect not text.contains("suggests filtering")
   expect text.lines().last() is some(line) and line.starts_with("  To learn more")
 }
+
+const at_home = "local 192.168.1.20:40000"
+const home_server = "203.0.113.7:3478"  // It's reached by the router's public address.
+const own_ipv6 = "[2001:db8:1:1::20]:40000"
+
+fn ignored_as_inside(line: Int) -> Text {
+  "Ignored line {line}: the server may be on this side of the router.\n"
+}
+
+test "a server that's asked by the router's public address settles nothing" {
+  replies = each(
+    exchange(1, home_server, "192.168.1.1:40000"),
+    "{sent(1, home_server, change_port)}\n{received(1, "203.0.113.7:3479", public)}",
+  )
+  expect explain(load([at_home, replies])) == explain(load([at_home])) + ignored_as_inside(3)
+}
+
+test "a server at home isn't compared with one outside" {
+  record = load([
+    at_home,
+    exchange(1, server, public),
+    exchange(2, home_server, "192.168.1.1:40000"),
+    exchange(3, server, public),
+    exchange(4, home_server, "192.168.1.1:40000"),
+  ])
+  expect explain(record) == """
+    Public address: 203.0.113.7:62001
+    Translation: yes
+      The device's own address is 192.168.1.20:40000.
+    Mapping (the public address that a server sees): undetermined
+      Depends on the server's port: undetermined
+      Depends on the server's IP address: undetermined
+      To learn more, ask a server at one port, then at the other, and then at the first.
+    Filtering (whose datagrams are let in): undetermined
+      Depends on the sender's port: undetermined
+      Depends on the sender's IP address: undetermined
+      To learn more, ask for a reply from a port before you send anything to it.
+    Ignored line 5: the server may be on this side of the router.
+    Ignored line 9: the server may be on this side of the router.
+
+    """
+}
+
+// The host's other port replies, and shows the device's own address.
+fn ask_for_other_port(host: Str) -> Text {
+  "{sent(1, "[{host}]:3478", change_port)}\n{received(1, "[{host}]:3479", own_ipv6)}"
+}
+
+test "a server on the device's IPv6 network settles nothing" {
+  first = each("local {own_ipv6}", "# no address")
+  expect explain(load([first, ask_for_other_port("2001:db8:1:1::5")]))
+    == explain(load([first])) + ignored_as_inside(3)
+}
+
+test "a server on the next IPv6 network is believed" {
+  text = explain(load(["local {own_ipv6}", ask_for_other_port("2001:db8:1:2::5")]))
+  expect text.starts_with("Public address: {own_ipv6}\nTranslation: no\n")
+  expect text.contains("sender's port: no\n") and not text.contains("Ignored")
+}
+
+test "a router on a test bench is described" {
+  seen = "10.0.0.2:5000"
+  text =
+    explain(load([at_home, exchange(1, "10.0.0.9:3478", seen), exchange(2, "10.0.0.9:3479", seen)]))
+  expect text.starts_with("Public address: {seen}\nTranslation: yes\n")
+  expect text.contains("server's port: no\n") and not text.contains("Ignored")
+}
