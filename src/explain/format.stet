@@ -96,12 +96,18 @@ spec fn is_public(address: Addr) -> Bool {
   }
 }
 
-// A request has left the device's network if it was translated, or if it went from one public
-// address to another.
+// One IPv4 address may stand for a whole network, and an IPv6 network shares its first 64 bits.
+spec fn are_one_network(a: Addr, b: Addr) -> Bool {
+  a == b or (a is :v6(first, _) and b is :v6(second, _) and first == second)
+}
+
+// A server outside sees a request come from another network, and a public server sees it come from
+// a public address. The request also has to have been translated, unless both addresses are public.
 pub spec fn is_from_outside(reply: Reply, local: Endpoint?) -> Bool {
   (from, to) = (reply.seen_as.address, reply.server.address)
-  (local is some(own) and own != reply.seen_as)
-    or (is_public(from) and is_public(to) and from != to)
+  is_translated = local is some(own) and own != reply.seen_as
+  not are_one_network(from, to)
+    and if is_public(to) { is_public(from) } else { is_translated }
 }
 
 // Whether the file has this very reply, and it can be relied on.

@@ -1,6 +1,6 @@
 // Puts a simulated router between a device and the server's real code, and checks that nothing in
 // the explanation is false of that router, whatever is lost, delayed, repeated or forgotten.
-import addr { Endpoint }
+import addr { Addr, Endpoint }
 import codec
 import /share/samples { endpoint, hex }
 import /share/stun { Change }
@@ -26,12 +26,20 @@ fn Router.filters_by(self) -> Kind {
   }
 }
 
+// Where a server is. Only one that's outside gets its requests through the router.
+type Place =
+  | outside
+  | on_the_lan
+  | looped_back(shows_lan_side: Bool)  // It's at home, and is asked by the router's outer address.
+
 data Setup {
   router: Router,
+  second_host: Place = :outside,  // The first is always outside.
   is_ipv6: Bool = false,
   lacks_local_line: Bool = false,
-  is_private_network: Bool = false,  // The servers see a private address.
-  can_change_address: Bool = false,  // The servers can reply from each other's IP address.
+  is_private_network: Bool = false,   // The servers see a private address.
+  has_private_servers: Bool = false,  // Those outside have private addresses, as on a test bench.
+  can_change_address: Bool = false,   // Those outside can reply from each other's IP address.
 }
 
 // The address that the servers see, at this port.
@@ -55,9 +63,46 @@ fn Setup.own_address(self) -> Endpoint {
 data Remote { second_host: Bool, second_port: Bool }
 
 fn Setup.address_of(self, remote: Remote) -> Endpoint {
-  number = if remote.second_host { 2 } else { 1 }
-  host = if @is_ipv6 { "[2001:db8::{number}]" } else { "198.51.100.{number}" }
-  endpoint("{host}:{if remote.second_port { 3479 } else { 3478 }}")
+  port: u16 = if remote.second_port { 3479 } else { 3478 }
+  match @place_of(remote) {
+    :on_the_lan => Endpoint { address: @lan_address(5), port }
+    :looped_back(_) => @outside(port)
+    :outside => {
+      number = if remote.second_host { 2 } else { 1 }
+      host = match (@is_ipv6, @has_private_servers) {
+        (false, false) => "198.51.100.{number}"
+        (false, true) => "10.0.0.{number}"
+        (true, false) => "[2001:db8::{number}]"
+        (true, true) => "[fd00:9::{number}]"
+      }
+
+      endpoint("{host}:{port}")
+    }
+  }
+}
+
+fn Setup.place_of(self, remote: Remote) -> Place {
+  if remote.second_host { @second_host } else { :outside }
+}
+
+fn Setup.lan_address(self, number: u8) -> Addr {
+  if @own_address().address is :v6(network, _) { return :v6(network, number) }
+  endpoint("192.168.1.{number}:1").address
+}
+
+// The address that a server at home sees, or none if the server is outside.
+fn Setup.seen_at_home(self, remote: Remote) -> Endpoint? {
+  match @place_of(remote) {
+    :outside => none
+    :on_the_lan => @own_address()
+    // A router with a private address on both sides is left out. No file can tell its LAN side from
+    // a test bench, as README.md says.
+    :looped_back(shows_lan_side) if shows_lan_side and not @is_private_network => Endpoint {
+      address: @lan_address(1),
+      port: 40_000,
+    }
+    :looped_back(_) => @outside(49_999)
+  }
 }
 
 fn is_same(kind: Kind, a: Remote, b: Remote) -> Bool {
@@ -106,6 +151,11 @@ fn Network.save_sent(edit self, request: Request) {
 }
 
 fn Network.cross_outward(edit self, request: Request) {
+  if @setup.seen_at_home(request.to) is some(seen_as) {
+    @in_flight.push(@setup.answer(request, seen_as))
+    return
+  }
+
   router = @setup.router
   found = @mappings.find_where(each => is_same(router.maps_by(), each.contacted[0], request.to))
   if found is none {
@@ -121,7 +171,7 @@ fn Network.cross_outward(edit self, request: Request) {
 
 // The real server refuses to change its address, so for one that can, it isn't told of that part.
 fn Setup.answer(self, request: Request, seen_as: Endpoint) -> InFlight {
-  moves = @can_change_address and request.change.other_address
+  moves = @can_change_address and @second_host is :outside and request.change.other_address
   change = if moves { Change { other_port: request.change.other_port } } else { request.change }
   reply = binding.respond(Request { ..request, change }.bytes(), seen_as) else panic("no reply")
   sender = Remote {
@@ -136,6 +186,7 @@ fn Setup.answer(self, request: Request, seen_as: Endpoint) -> InFlight {
 fn Network.cross_inward(edit self, reply: InFlight) -> Bool {
   router = @setup.router
   is_let_in = router is :absent
+    or @setup.place_of(reply.sender) is not :outside
     or @mappings.any(
       each => each.seen_as == reply.seen_as
         and each.contacted.any(remote => is_same(router.filters_by(), remote, reply.sender))
@@ -239,9 +290,17 @@ fn check_against_router(lines: [Text], router: Router) {
 // Apart from mapping, it's easy to say just what the replies that arrived can settle.
 fn check_against_arrivals(lines: [Text], network: Network) {
   setup = network.setup
-  may_be_inside =
-    setup.is_private_network and (setup.lacks_local_line or setup.router is not :translator(_, _))
-  usable = network.arrivals.filter(each => each.reply.bytes.be16(0) == 0x0101 and not may_be_inside)
+  looks_outside = if setup.has_private_servers {
+    setup.router is :translator(_, _) and not setup.lacks_local_line
+  } else {
+    not setup.is_private_network
+  }
+
+  usable = network.arrivals.filter(
+    each => each.reply.bytes.be16(0) == 0x0101
+      and setup.place_of(each.reply.sender) is :outside
+      and looks_outside
+  )
   for each in network.arrivals {
     expect lines.any(line => line.starts_with("Ignored line {each.line}:")) != usable.has(each)
   }
@@ -330,6 +389,15 @@ test "a translating router is never mistaken for another" (
   steps: List<Step>,
 ) {
   _ = explain_run(Setup { router: :translator(maps_by, filters_by), can_change_address }, steps)
+}
+
+test "a server at home is never believed, whatever the router" (
+  router: Router,
+  is_ipv6: Bool,
+  steps: List<Step>,
+) {
+  second_host: Place = each(:on_the_lan, :looped_back(each(false, true)))
+  _ = explain_run(Setup { router, second_host, is_ipv6 }, steps)
 }
 
 test "a full round of requests settles all that it can, for every router" {
