@@ -9,12 +9,6 @@
   take for a second host. Callers have to know the second port.
 - **Who saves the replies, and in what form?** The spec doesn't say. The caller does, as a text file
   that also has the requests, since a reply alone doesn't show where its request went.
-- **Should a server that only seems to be outside be believed?** One with a public address on the
-  device's own IPv6 network gives "Translation: no", and says that other ports are let in. One
-  that's behind the same router, and is reached by that router's public address, can give the
-  router's LAN address as the public one. Both are believed today. Ignoring servers in the device's
-  /64, and every private address that a server sees, would stop most of that, but `explain` could
-  then no longer describe a router inside a larger private network.
 - **Should replies over two routes be compared?** If an IPv6 socket asks one server directly and
   another through NAT64, they see two addresses, and mapping is said to depend on the server's IP
   address, even if it doesn't on either route. The alternative is to refuse such a file.
@@ -35,6 +29,7 @@
    larger than itself.
 7. The explanation says undetermined whenever my saved replies can't settle the question, however
    my datagrams were lost, delayed or repeated.
+8. No answer rests on a reply that the rules below ignore, and each such reply is listed.
 
 ## Other rules
 - A request in the form of RFC 3489, with no magic cookie, gets no reply. Nor does one from
@@ -52,10 +47,13 @@
   names it, and one that isn't four bytes long gets error 400.
 - The explanation ignores a reply that's damaged, is an error, answers no earlier request, or has an
   identifier that had been sent to two servers by then. It lists each one that it ignored.
-- It also ignores a reply that may never have crossed a router. One that counts either shows another
-  address than the `local` line's, or shows a public IP address and answers a request to a different
-  public one. Private, carrier-grade NAT and other reserved ranges aren't public, but the sample
-  ranges of RFC 5737 and RFC 3849 are.
+- It also ignores a reply if the server that was asked may be on this side of the router. The request
+  still counts as a contact. That's when any of these is true:
+  - The reply shows that server's IP address, or an IPv6 address with the same first 64 bits.
+  - The server's address is public, and the one shown isn't.
+  - The server's address isn't public, and no `local` line gives another address than the one shown.
+- Private, carrier-grade NAT and other reserved ranges aren't public, but the sample ranges of
+  RFC 5737 and RFC 3849 are.
 - Saved replies are from one socket, so they can't mix IPv4 with IPv6. An IPv4-mapped address counts
   as IPv4. A `local` line has to come first, and one with 0.0.0.0, ::, a multicast address or port
   0 counts as unknown.

@@ -51,8 +51,13 @@ undetermined, with 1 if it can't read the file or one of its lines, and with 2 f
 
 It assumes that the file has everything that the socket sent, that the servers are honest and are
 outside the router, and that the router has one of RFC 4787's three behaviors and doesn't reuse a
-public address that it dropped while the file was being made. It ignores some replies that may
-never have crossed the router, but it can't spot them all (see NOTES.md).
+public address that it dropped while the file was being made.
+
+A file can't always show where a server is, so `explain` goes by the fixed rules in NOTES.md. It
+ignores a reply whose server may be on this side of the router. The rules have limits:
+- A server inside the router that passes them is still believed, such as one on another of the
+  home's IPv6 networks.
+- On a test bench, the "public address" is just the one beyond that router.
 
 ## What's proved
 **The reply.** For every datagram and source address, the code that works it out doesn't crash, and:
@@ -112,7 +117,8 @@ src/explain/format.stet match the RFCs and these pages is for a reader to check.
 - That a full round of requests settles what it should. The whole explanation runs against simulated
   networks that lose, delay and repeat datagrams on both sides of a router that forgets. They have a
   translating router, a firewall or neither, IPv4 or IPv6, and servers that can or can't reply from
-  a second address. No real router has been tried.
+  a second address. One server may be at home, and is then never believed. No real router has been
+  tried.
 
 The server has no rate limit, and a forged sender address gets a reply like any other.
 

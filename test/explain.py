@@ -32,9 +32,14 @@ saved = save_real_replies()
 report = explain(saved)
 assert report.startswith("Public address: undetermined") and "this side of the router" in report
 
-# With another address for the device, they're what a permissive router would have let through.
+# Another address for the device isn't enough, since the server still shows its own.
 local, rest = saved.split("\n", 1)
-report = explain("local 192.168.1.20:40000\n" + rest)
+moved = "local 192.168.1.20:40000\n" + rest
+report = explain(moved)
+assert report.startswith("Public address: undetermined") and "this side of the router" in report
+
+# With another for the server too, they're what a permissive router on a test bench would let through.
+report = explain(moved.replace(" 127.0.0.1:", " 10.0.0.9:"))
 assert report.startswith(f"Public address: {local.split()[1]}\nTranslation: yes\n"), report
 assert "server's port: no" in report and "sender's port: no" in report, report
 assert "server's IP address: undetermined" in report and "Ignored" not in report, report

@@ -106,8 +106,7 @@ spec fn are_one_network(a: Addr, b: Addr) -> Bool {
 pub spec fn is_from_outside(reply: Reply, local: Endpoint?) -> Bool {
   (from, to) = (reply.seen_as.address, reply.server.address)
   is_translated = local is some(own) and own != reply.seen_as
-  not are_one_network(from, to)
-    and if is_public(to) { is_public(from) } else { is_translated }
+  not are_one_network(from, to) and if is_public(to) { is_public(from) } else { is_translated }
 }
 
 // Whether the file has this very reply, and it can be relied on.

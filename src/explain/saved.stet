@@ -175,9 +175,18 @@ fn read_reply(
 
 // A server on the device, or on its own network, says nothing about its router.
 fn may_be_inside(server: Endpoint, seen_as: Endpoint, local: Endpoint?) -> Bool {
-  is_nearby =
-    server.address == seen_as.address or is_internal(server.address) or is_internal(seen_as.address)
-  is_nearby and (local is none or local == seen_as)
+  if is_same_network(server.address, seen_as.address) { return true }
+
+  // A private server may be beyond a router on a test bench, but only translation shows that.
+  if is_internal(server.address) { return local is none or local == seen_as }
+  is_internal(seen_as.address)
+}
+
+fn is_same_network(a: Addr, b: Addr) -> Bool {
+  match (a, b) {
+    (:v6(high, _), :v6(other_high, _)) => high == other_high
+    else => a == b
+  }
 }
 
 // The ranges for documentation aren't internal, since samples use them for public addresses.

@@ -61,7 +61,22 @@ test "a private address only counts if it's known not to be the device's own" {
   inside = each("192.168.1.20:40000", "127.0.0.1:40000", "169.254.1.1:40000")
   local = each("", "local 0.0.0.0:40000", "local {inside}")
   expect reason_for([local, sent(1, server), received(1, server, inside)]).contains("this side")
-  expect load(["local 10.0.0.2:5000", exchange(1, server, inside)]).replies.size == 1
+  expect load(["local 10.0.0.2:5000", exchange(1, "10.0.0.9:3478", inside)]).replies.size == 1
+}
+
+test "a public server that shows a private address, or one on its own network, isn't believed" {
+  (asked, seen_as) = each(
+    (server, each("192.168.1.20:40000", "127.0.0.1:40000", "169.254.1.1:40000", "100.64.1.20:1")),
+    (each("203.0.113.7:3478", "[::ffff:203.0.113.7]:3478"), public),
+  )
+  local = each("", "local 10.0.0.2:5000", "local {seen_as}")
+  expect reason_for([local, sent(1, asked), received(1, asked, seen_as)]).contains("this side")
+}
+
+test "it's the server that was asked that has to be outside, whichever one replies" {
+  at_home = "203.0.113.7:3478"
+  expect reason_for([sent(1, at_home), received(1, server, public)]).contains("this side")
+  expect load([sent(1, server), received(1, at_home, public)]).replies.size == 1
 }
 
 test "a server that may be inside the router isn't believed" {
@@ -77,7 +92,7 @@ test "a server that may be inside the router isn't believed" {
 }
 
 test "a server that saw another address than the device's own is believed" {
-  nearby = each("100.64.0.1:3478", "203.0.113.7:3478")
+  nearby = each("100.64.0.1:3478", "203.0.113.6:3478")
   expect load(["local 100.64.1.20:40000", exchange(1, nearby, public)]).replies.size == 1
 }
 
