@@ -41,3 +41,43 @@ test "a bad line or a missing file is an error, and nothing is explained" {
       and missing.stderr.contains("nothing.txt")
   })
 }
+
+const own_ipv6 = "[2001:db8:1:1::20]:40000"
+const through_nat64 = "[64:ff9b::c633:6401]:3478"
+
+fn run_on(lines: [Text]) -> CommandResult { run_command("", input: lines.join("\n")) }
+
+const refused_at_line_5 = CommandResult {
+  exit_code: 1,
+  stderr: "explain: line 5: the replies took different routes, and each route needs its own file\n",
+}
+
+test "a direct IPv6 reply isn't compared with one through NAT64" {
+  scenarios.run(main, autostart: false, () => {
+    direct = "[2001:db8:9::1]:3478"
+    result = run_on([
+      "local {own_ipv6}",
+      exchange(1, direct, own_ipv6),
+      exchange(2, through_nat64, public),
+      exchange(3, direct, own_ipv6),
+      exchange(4, through_nat64, public),
+    ])
+    expect result == refused_at_line_5
+  })
+}
+
+test "a reply through NAT64 is explained if it's the only route" {
+  scenarios.run(main, autostart: false, () => {
+    result = run_on(["local {own_ipv6}", exchange(1, through_nat64, public)])
+    expect result.exit_code == 0
+      and result.stdout.starts_with("Public address: {public}\nTranslation: yes\n")
+  })
+}
+
+test "a reply from a carrier's network isn't compared with one from the Internet" {
+  scenarios.run(main, autostart: false, () => {
+    (near, far) = (exchange(1, "100.64.0.9:3478", "100.64.1.20:5000"), exchange(2, server, public))
+    expect run_on(["local 192.168.1.20:40000", each("{near}\n{far}", "{far}\n{near}")])
+      == refused_at_line_5
+  })
+}
