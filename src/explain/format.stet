@@ -121,6 +121,21 @@ pub spec fn has_usable(lines: [[u8]], local: Endpoint?, reply: Reply) -> Bool {
     and is_from_outside(reply, local)
 }
 
+// The addresses that are shown over one route are of one family, and are all public or all not.
+pub spec fn may_share_a_route(a: Reply, b: Reply) -> Bool {
+  (first, second) = (a.seen_as.address, b.seen_as.address)
+  (first is :v4(_)) == (second is :v4(_)) and is_public(first) == is_public(second)
+}
+
+// Whether all of the file's usable replies may have taken one route.
+pub spec fn has_one_route(lines: [[u8]], local: Endpoint?) -> Bool {
+  every a: Reply {
+    every b: Reply {
+      if has_usable(lines, local, a) and has_usable(lines, local, b) { may_share_a_route(a, b) }
+    }
+  }
+}
+
 pub spec fn has_contact(lines: [[u8]], contact: Contact) -> Bool {
   1 <= contact.line <= lines.size
     and is_sent(lines[contact.line - 1])

@@ -47,6 +47,11 @@ pub type Saved {
     @replies.has(reply) == format.has_usable(@lines, @local, reply)
   }
 
+  // No explanation combines replies that took different routes.
+  claim every a in @replies {
+    every b in @replies { format.may_share_a_route(a, b) }
+  }
+
   // A datagram that was received is either used or listed as ignored, and never both.
   claim every line: Size {
     @ignored.any(each => each.line == line)
@@ -93,7 +98,9 @@ pub fn Saved.unanswered_changes(self) -> Map<Size, Change> {
 }
 
 pub fn Saved.add_line(edit self, text: [u8]) fails BadLine {
-  claim succeeds == format.may_follow(old @lines, text)
+  claim succeeds
+    == (format.may_follow(old @lines, text)
+      and format.has_one_route(old @lines + [text], old @local))
   claim @lines == if succeeds { old @lines + [text] } else { old @lines }
 
   parsed = entry.parse(text)
