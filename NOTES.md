@@ -9,9 +9,6 @@
   take for a second host. Callers have to know the second port.
 - **Who saves the replies, and in what form?** The spec doesn't say. The caller does, as a text file
   that also has the requests, since a reply alone doesn't show where its request went.
-- **Should replies over two routes be compared?** If an IPv6 socket asks one server directly and
-  another through NAT64, they see two addresses, and mapping is said to depend on the server's IP
-  address, even if it doesn't on either route. The alternative is to refuse such a file.
 - **May a router go back to a public address that it dropped?** It's assumed not to. One that does,
   with another address in between, gets a wrong verdict on mapping, or "No router behaves like
   this". Without the assumption, no file could show that mapping depends on the server.
@@ -30,6 +27,7 @@
 7. The explanation says undetermined whenever my saved replies can't settle the question, however
    my datagrams were lost, delayed or repeated.
 8. No answer rests on a reply that the rules below ignore, and each such reply is listed.
+9. No explanation combines replies that the rules below put on different routes.
 
 ## Other rules
 - A request in the form of RFC 3489, with no magic cookie, gets no reply. Nor does one from
@@ -57,6 +55,9 @@
 - Saved replies are from one socket, so they can't mix IPv4 with IPv6. An IPv4-mapped address counts
   as IPv4. A `local` line has to come first, and one with 0.0.0.0, ::, a multicast address or port
   0 counts as unknown.
+- A file's replies have to take one route. Among those that aren't ignored, one can't show an IPv4
+  address and another an IPv6 address, or one a public address and another one that isn't. Such a
+  file is refused, at the line of the first reply that differs from an earlier one.
 - Two public addresses only show that mapping depends on the server if each was in use before the
   other. Otherwise the router may have forgotten one and made another. Any datagram may be late or
   repeated, so one request only counts as before another if it was answered before the other's

@@ -47,16 +47,21 @@ A file is the record of one socket, in order, with each datagram in hex. `#` beg
     received ADDRESS:PORT HEX    a datagram, and where it came from
 
 `explain` reads standard input if it's given no file. It exits with 0 even if the answers are
-undetermined, with 1 if it can't read the file or one of its lines, and with 2 for a bad option.
+undetermined, with 1 if it can't read the file or refuses one of its lines, and with 2 for a bad
+option.
 
 It assumes that the file has everything that the socket sent, that the servers are honest and are
 outside the router, and that the router has one of RFC 4787's three behaviors and doesn't reuse a
 public address that it dropped while the file was being made.
 
 A file can't always show where a server is, so `explain` goes by the fixed rules in NOTES.md. It
-ignores a reply whose server may be on this side of the router. The rules have limits:
+ignores a reply whose server may be on this side of the router. It refuses a file whose other
+replies took different routes, such as one direct and one through NAT64, so save each route in its
+own file. The rules have limits:
 - A server inside the router that passes them is still believed, such as one on another of the
   home's IPv6 networks.
+- Two routes that they can't tell apart are still compared, such as two that both show a public
+  IPv4 address.
 - On a test bench, the "public address" is just the one beyond that router.
 
 ## What's proved

@@ -12,6 +12,7 @@ pub table BadLine | message: LogLine {
   bad_hex         | "the datagram isn't in hex"
   late_local      | "`local` can only come once, before any datagram"
   mixed_families  | "IPv4 and IPv6 take different routes, so save them in different files"
+  mixed_routes    | "the replies took different routes, and each route needs its own file"
 }
 
 pub fn parse(line: [u8]) -> Entry fails BadLine {

@@ -99,8 +99,7 @@ pub fn Saved.unanswered_changes(self) -> Map<Size, Change> {
 
 pub fn Saved.add_line(edit self, text: [u8]) fails BadLine {
   claim succeeds
-    == (format.may_follow(old @lines, text)
-      and format.has_one_route(old @lines + [text], old @local))
+    == (format.may_follow(old @lines, text) and format.has_one_route(old @lines + [text], @local))
   claim @lines == if succeeds { old @lines + [text] } else { old @lines }
 
   parsed = entry.parse(text)
@@ -112,8 +111,7 @@ pub fn Saved.add_line(edit self, text: [u8]) fails BadLine {
   }
 
   prove every reply in @replies { reply.line <= @line_count }
-  @line_count += 1
-  line = @line_count
+  line = Size.of(@line_count + 1) else panic("no file has 2^56 lines")
   match parsed {
     :blank => {}
     :local(local) => if not is_wildcard(local) { @local = local }
@@ -123,18 +121,38 @@ pub fn Saved.add_line(edit self, text: [u8]) fails BadLine {
       prove are_requests_in(@requests, @lines + [text])
     }
     :received(sender, datagram) => {
-      @replies.push(read_reply(edit @requests, @local, line, sender, datagram)) catch e {
+      usable: Reply? = read_reply(edit @requests, @local, line, sender, datagram) catch e {
         reason = match e {
           stun.Malformed(malformed) => malformed.message
           Unusable(unusable) => unusable.message
         }
 
         @ignored.push(Ignored { line, reason })
+        none
+      }
+
+      prove are_requests_in(@requests, @lines + [text])
+      if usable is some(reply) {
+        prove format.has_usable(@lines + [text], @local, reply)
+        if @replies.first() is some(first) and route_of(first) != route_of(reply) {
+          prove format.has_usable(@lines + [text], @local, first)
+          fail :mixed_routes
+        }
+
+        @replies.push(reply)
       }
     }
   }
 
+  @line_count = line
   @lines = proof_only(@lines + [text])
+  prove every reply: Reply {
+    @replies.has(reply) == format.has_usable(@lines, @local, reply)
+  }
+
+  prove every a in @replies {
+    every b in @replies { format.may_share_a_route(a, b) }
+  }
 }
 
 // A socket that's bound to one of these sends from an address that the system chooses.
@@ -149,6 +167,14 @@ fn add_request(edit requests: Requests, line: Size, server: Endpoint, datagram: 
   change = message.change() else Change {}
   edit request = requests.get_or_insert(message.id, Request { line, server, change })
   if request.server != server { request.went_elsewhere_too = true }
+}
+
+// All that a reply shows of the route that it took. Each route may have its own routers.
+data Route { is_ipv6: Bool, is_internal: Bool }
+
+fn route_of(reply: Reply) -> Route {
+  address = reply.seen_as.address
+  Route { is_ipv6: address is :v6(_, _), is_internal: is_internal(address) }
 }
 
 table Unusable | message: Str {
@@ -167,6 +193,9 @@ fn read_reply(
   datagram: [u8],
 ) -> Reply {
   claim if succeeds { result.line == line }
+  claim if succeeds {
+    format.shows(datagram, result.seen_as) and format.is_from_outside(result, local)
+  }
 
   message = stun.parse(datagram)
   edit request = requests.get(message.id) else fail Unusable.unrequested

@@ -114,3 +114,35 @@ test "a mistake in the file is refused" {
   expect load([each(sent(1, server), "local {public}"), "local {public}"]) fails :late_local
   expect load([sent(1, server), sent(2, "[2001:db8::1]:3478")]) fails :mixed_families
 }
+
+test "replies are refused just if they show two families, or a public address and a private one" {
+  // Each pair is a route, and an address that's shown over it.
+  shown = [
+    ("public IPv4", public),
+    ("public IPv4", "[::ffff:8.8.8.8]:1"),
+    ("private IPv4", "10.0.0.2:1"),
+    ("private IPv4", "100.64.1.20:1"),
+    ("public IPv6", "[2001:db8:1::20]:1"),
+    ("public IPv6", "[2a00:1::20]:1"),
+    ("private IPv6", "[fd00:7::7]:1"),
+  ]
+  (first, second, bench) = (each(shown), each(shown), "[fd00:9::9]:3478")
+  lines = ["local [fd00:1::20]:40000", exchange(1, bench, first.1), exchange(2, bench, second.1)]
+  if first.0 == second.0 {
+    expect load(lines).replies.size == 2
+  } else {
+    expect load(lines) fails :mixed_routes
+  }
+}
+
+test "an ignored reply is on no route" {
+  usable = exchange(1, server, public)
+  ignored = each(
+    exchange(2, other_host, "100.64.1.20:5000"),
+    exchange(2, "10.0.0.9:3478", "10.0.0.9:5000"),
+    received(2, server, "[2001:db8:1::20]:40000"),
+  )
+  result = load(["local 192.168.1.20:40000", each("{usable}\n{ignored}", "{ignored}\n{usable}")])
+  expect result.replies.map(reply => reply.seen_as) == [endpoint(public)]
+  expect result.ignored.size == 1
+}
