@@ -1,20 +1,5 @@
 # Notes
 
-## Open questions about the spec
-- **Can silence settle a question?** A router that filters a reply and a network that loses it
-  leave the same saved replies. So the explanation stays undetermined, and says what the silence
-  suggests. RFC 5780's clients call that filtering, so they give a verdict where this doesn't.
-- **Should the server have a second IP address too?** The spec only gives it a second port. So it
-  refuses a request to change its address, and it doesn't send OTHER-ADDRESS, which clients would
-  take for a second host. Callers have to know the second port.
-- **Who saves the replies, and in what form?** The spec doesn't say. The caller does, as a text file
-  that also has the requests, since a reply alone doesn't show where its request went.
-- **May a router go back to a public address that it dropped?** It's assumed not to. One that does,
-  with another address in between, gets a wrong verdict on mapping, or "No router behaves like
-  this". Without the assumption, no file could show that mapping depends on the server.
-- **Should the server limit its rate?** It doesn't, since many callers can share one router. So a
-  forger can aim replies at a third party, each up to 40 bytes larger than the request.
-
 ## Rules that must always hold
 1. The address that I'm told is exactly the one that my request came from.
 2. My transaction identifier comes back unchanged.
@@ -43,6 +28,12 @@
 - An error always comes from the port that was asked, so that the caller's router lets it in.
 - Only the first CHANGE-REQUEST counts. One that asks for another address gets error 420, which
   names it, and one that isn't four bytes long gets error 400.
+- The server has one IP address. It doesn't send OTHER-ADDRESS, which clients would take for a second
+  host, so callers have to know the second port.
+- The server has no rate limit, since many callers can share one router. So a forger can aim replies
+  at a third party, each up to 40 bytes larger than the request.
+- The caller saves its replies, in the text file that README.md describes. That has the requests
+  too, since a reply alone doesn't show where its request went.
 - The explanation ignores a reply that's damaged, is an error, answers no earlier request, or has an
   identifier that had been sent to two servers by then. It lists each one that it ignored.
 - It also ignores a reply if the server that was asked may be on this side of the router. The request
@@ -62,6 +53,10 @@
   other. Otherwise the router may have forgotten one and made another. Any datagram may be late or
   repeated, so one request only counts as before another if it was answered before the other's
   identifier was first sent.
+- A router is assumed not to go back to a public address that it dropped. One that does, with
+  another address in between, gets a wrong verdict on mapping, or "No router behaves like this".
+- Silence never settles a question, since a reply that was filtered looks like one that was lost.
+  The explanation stays undetermined, and says what the silence suggests.
 - An unanswered request for another port or address only suggests filtering if its server gave a
   usable reply to some other request, no reply has settled that question, and the device hadn't yet
   contacted another port of that host, or another host, whichever it asked for.
