@@ -84,7 +84,9 @@ sender crashes the server, and a socket's loop only returns if the system fails 
 The proof stops at the calls to the system, which may still lose a reply.
 
 **Reading saved replies.** `explain` takes every line of its input, in order, and accepts just the
-files that have the form above and in NOTES.md.
+files that have the form above and in NOTES.md, and whose usable replies NOTES.md's rules put on one
+route. So the addresses that those replies show are all IPv4 or all IPv6, and are all public or all
+not.
 - It uses a reply exactly when the file has it and NOTES.md's rules allow it. The reply's address,
   its sender, and where and when its request first went are those in the file.
 - Every other `received` line is listed as ignored. Each `sent` line counts as a contact, and the
@@ -118,7 +120,8 @@ src/explain/format.stet match the RFCs and these pages is for a reader to check.
 - That an error lists its attributes once each and in order, its wording, and that padding is zeros.
   The format is also tried against the samples of RFC 5769 and a client in Python.
 - The rest of the explanation's words: the advice, which unanswered requests suggest filtering, the
-  addresses and lines that it cites as evidence, and its reason for ignoring or refusing a line.
+  addresses and lines that it cites as evidence, its reason for ignoring or refusing a line, and
+  which line a refusal names.
 - That a full round of requests settles what it should. The whole explanation runs against simulated
   networks that lose, delay and repeat datagrams on both sides of a router that forgets. They have a
   translating router, a firewall or neither, IPv4 or IPv6, and servers that can or can't reply from
@@ -132,4 +135,4 @@ The server has no rate limit, and a forged sender address gets a reply like any 
 - src/binding.stet works out a reply, and src/main.stet has the sockets.
 - In src/explain, entry.stet reads a line and saved.stet matches replies to requests, and claims
   judge both by format.stet. router.stet draws conclusions, and report.stet words them.
-- NOTES.md has the rules, and the open questions about the spec.
+- NOTES.md has the rules.
