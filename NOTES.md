@@ -1,20 +1,32 @@
 # Notes
 
+## Open questions
+- Should `probe` believe a public server whose OTHER-ADDRESS is on the device's own network? The
+  ticket's conditions let that through where the network has public addresses, as it does in IPv6,
+  but it also says that a public server mustn't be able to aim `probe` there. So for now it isn't
+  believed. The rule is under "Other rules of `probe`".
+
 ## Rules that must always hold
 1. The address that I'm told is exactly the one that my request came from.
 2. My transaction identifier comes back unchanged.
 3. If I require an attribute that the server doesn't understand, I get an error that names it.
-4. The reply comes from the other port when I ask for that, and only then.
+4. A success comes from the other IP address or port when I ask for that, and only then. Its
+   RESPONSE-ORIGIN, if it has one, says truly where it left from.
 5. Whatever isn't an intact binding request gets no reply, and nothing that anyone sends stops the
    server.
-6. Nobody can use the server to flood me: a request gets one reply, to its sender, and hardly
-   larger than itself.
+6. Nobody can use the server to flood me: a request gets one reply, to its sender, and at most 40
+   bytes larger than itself. A success over IPv6 from a server with two addresses may be 72 larger.
 7. The explanation says undetermined whenever my saved replies can't settle the question, however
    my datagrams were lost, delayed or repeated.
 8. No answer rests on a reply that the rules below ignore, and each such reply is listed.
 9. No explanation combines replies that the rules below put on different routes.
+10. The record has every datagram that `probe` sent or received, unchanged and in order, and no
+    others.
+11. Whatever arrives, `probe` sends at most 18 datagrams, and ends within 20 seconds of the first.
+    They only go to the server's IP address at its two ports, and to a second IP address that the
+    rules below believe, at the first port.
 
-## Other rules
+## Other rules of the server
 - A request in the form of RFC 3489, with no magic cookie, gets no reply. Nor does one from
   [::]:0, which is no address.
 - The required attributes of RFC 8489 are known, and ignored in a request. So credentials are
@@ -23,15 +35,37 @@
   MESSAGE-INTEGRITY, which RFC 8489 would ignore, since the spec makes no exception.
 - A reply has a checksum if its request had one. A request whose checksum is wrong, or isn't its
   last attribute, isn't intact.
-- Both ports take requests, and each is the other's alternate. A reply comes from the IP address
-  that its request was sent to.
-- An error always comes from the port that was asked, so that the caller's router lets it in.
-- Only the first CHANGE-REQUEST counts. One that asks for another address gets error 420, which
-  names it, and one that isn't four bytes long gets error 400.
-- The server has one IP address. It doesn't send OTHER-ADDRESS, which clients would take for a second
-  host, so callers have to know the second port.
+- Both ports take requests, and each is the other's alternate. With `--other-host`, so do both IP
+  addresses. A change counts from where the request was sent.
+- An error always comes from the IP address and port that were asked, so that the caller's router
+  lets it in.
+- Only the first CHANGE-REQUEST counts, and one that isn't four bytes long gets error 400. Without
+  `--other-host`, one that asks for another address gets error 420, which names it.
+- With `--other-host`, a success has the reflected address, RESPONSE-ORIGIN and OTHER-ADDRESS, in
+  that order. OTHER-ADDRESS differs in both IP address and port from where the request was sent.
+  Without it, a success has neither of those two, so callers have to know the second port.
+- With `--other-host`, the two hosts have to be different IP addresses of one family, and neither a
+  wildcard nor multicast. An IPv4-mapped address counts as IPv4.
 - The server has no rate limit, since many callers can share one router. So a forger can aim replies
-  at a third party, each up to 40 bytes larger than the request.
+  at a third party, each as large as rule 6 allows.
+
+## Other rules of `probe`
+- Each question has a new random identifier, and is sent up to three times, a second apart. It ends
+  at an intact binding success or error with that identifier, whoever sent it, or a second after the
+  third try. If the first question gets no success, no more are asked.
+- The first answer's first OTHER-ADDRESS is believed if it's well formed, is of the server's family,
+  differs from the server in both IP address and port, isn't a wildcard, multicast or port 0, and is
+  public just when the server's address is. An IPv4-mapped address is never believed.
+- Nor may a public server name the device's own IP address, or an IPv6 address with the same first
+  64 bits, unless the server is there too.
+- A datagram that the system refuses to send counts as a try, and isn't in the record. One from a
+  sender with no address is recorded as from [::]:0.
+- Each line is printed as it happens, so a flood takes no memory. A slow reader holds `probe` up,
+  and it then stops waiting for answers 19 seconds after it began. It can't end before its record
+  has been taken, so a reader that stops reading can keep it past the 20 seconds.
+- It also exits with 1 if it has no route to the server, its socket fails, or it can't print.
+
+## Other rules of `explain`
 - The caller saves its replies, in the text file that README.md describes. That has the requests
   too, since a reply alone doesn't show where its request went.
 - The explanation ignores a reply that's damaged, is an error, answers no earlier request, or has an
