@@ -134,3 +134,20 @@ pub spec fn reflects(reply: [u8], source: Endpoint) -> Bool {
     and word(reply, 22) == (if source.address is :v4(_) { 8 } else { 20 })
     and decodes_to(reply, 24, reply[8..20], source)
 }
+
+// What a caller reads from an address that isn't masked (RFC 8489, section 14.1).
+pub spec fn plain_address_in(value: [u8]) -> Endpoint? {
+  port = try value.be16(2)
+  if value[1] == 1 and value.size == 8 { return Endpoint { address: :v4(try value.be32(4)), port } }
+  if value[1] != 2 or value.size != 20 { return none }
+  Endpoint { address: :v6(try value.be64(4), try value.be64(12)), port }
+}
+
+// These two read RESPONSE-ORIGIN and OTHER-ADDRESS (RFC 5780, sections 7.3 and 7.4).
+pub spec fn response_origin(reply: [u8]) -> Endpoint? {
+  plain_address_in(try value_from(reply, 20, 0x802b))
+}
+
+pub spec fn other_address(reply: [u8]) -> Endpoint? {
+  plain_address_in(try value_from(reply, 20, 0x802c))
+}

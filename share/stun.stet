@@ -28,6 +28,8 @@ pub table AttributeType    | number: u16 {
   userhash                 | 0x001e
   xor_mapped_address       | 0x0020
   fingerprint              | 0x8028
+  response_origin          | 0x802b
+  other_address            | 0x802c
 }
 
 // A receiver has to understand the attributes below 0x8000, and may ignore the others.
@@ -248,6 +250,24 @@ pub fn decode_address(value: [u8], id: TransactionId) -> Endpoint? {
 
 pub proof fn an_address_reads_back(endpoint: Endpoint, id: TransactionId) {
   claim decode_address(encode_address(endpoint, id), id) == endpoint
+}
+
+// Encodes the value of a RESPONSE-ORIGIN or an OTHER-ADDRESS, which isn't masked.
+pub fn encode_plain_address(endpoint: Endpoint) -> List<u8> {
+  claim result.size == if endpoint.address is :v4(_) { 8 } else { 20 }
+  claim rfc.plain_address_in(result) == endpoint
+
+  var value: List<u8> = [0, if endpoint.address is :v4(_) { ipv4_family } else { ipv6_family }]
+  value.put_be16(endpoint.port)
+  match endpoint.address {
+    :v4(address) => value.put_be32(address)
+    :v6(high, low) => {
+      value.put_be64(high)
+      value.put_be64(low)
+    }
+  }
+
+  value
 }
 
 // Where a request wants its reply to come from (RFC 5780, section 7.2).

@@ -88,3 +88,9 @@ test "an address needs a known family, and the size that goes with it" {
   value = hex(each("", "0001", "0001a147", "0002a147 e112a643", "0003a147 e112a643"))
   expect decode_address(value, sample_id) is none
 }
+
+test "a plain address isn't masked" {
+  expect encode_plain_address(endpoint("127.0.0.2:3479")) == hex("00010d97 7f000002")
+  expect encode_plain_address(endpoint("[2001:db8::2]:3478"))
+    == hex("00020d96 20010db8 00000000 00000000 00000002")
+}

@@ -1,22 +1,37 @@
 // Decides what to send back for a datagram. Nothing here waits or remembers a caller.
 import addr { Endpoint }
 import /share/rfc
-import /share/stun { AttributeType, Message, MessageType }
+import /share/stun { AttributeType, Change, Message, MessageType }
 
-pub data Reply { bytes: List<u8>, from_other_port: Bool = false }
+// `change` says where the reply has to leave from, counting from where its request was sent.
+pub data Reply { bytes: List<u8>, change: Change = Change {} }
 
-spec fn is_refused(request: [u8], type_number: u16) -> Bool {
-  rfc.requires_unknown(request, type_number)
-    or (type_number == 3 and rfc.wants_other_address(request))
+// On a server with two IP addresses, where a request was sent, and the other address and port.
+pub data Places { asked: Endpoint, other: Endpoint }
+
+fn Places.origin(self, change: Change) -> Endpoint {
+  Endpoint {
+    address: if change.other_address { @other.address } else { @asked.address },
+    port: if change.other_port { @other.port } else { @asked.port },
+  }
 }
 
-spec fn can_honor(request: [u8]) -> Bool {
-  not rfc.has_bad_change(request) and every t: u16 { not is_refused(request, t) }
+spec fn is_refused(request: [u8], type_number: u16, places: Places?) -> Bool {
+  rfc.requires_unknown(request, type_number)
+    or (type_number == 3 and rfc.wants_other_address(request) and places is none)
+}
+
+spec fn can_honor(request: [u8], places: Places?) -> Bool {
+  not rfc.has_bad_change(request) and every t: u16 { not is_refused(request, t, places) }
+}
+
+spec fn are_ipv4(source: Endpoint, places: Places) -> Bool {
+  source.address is :v4(_) and places.asked.address is :v4(_) and places.other.address is :v4(_)
 }
 
 // Returns none for anything but a binding request. Two servers that answered each other's replies
-// or errors would never stop.
-pub fn respond(datagram: [u8], source: Endpoint) -> Reply? {
+// or errors would never stop. `places` is none if the server has no second IP address.
+pub fn respond(datagram: [u8], source: Endpoint, places: Places? = none) -> Reply? {
   claim never panics
 
   // Just the intact requests are answered, each with its own transaction identifier.
@@ -33,9 +48,9 @@ pub fn respond(datagram: [u8], source: Endpoint) -> Reply? {
 
   // The reply has the request's source, or else it's an error that names just what was refused.
   claim if result is some(reply) {
-    if can_honor(datagram) {
+    if can_honor(datagram, places) {
       rfc.reflects(reply.bytes, source) and rfc.told_address(reply.bytes) == source
-    } else if any t: u16 { is_refused(datagram, t) } {
+    } else if any t: u16 { is_refused(datagram, t, places) } {
       rfc.is_error(reply.bytes, 420)
     } else {
       rfc.is_error(reply.bytes, 400)
@@ -43,41 +58,64 @@ pub fn respond(datagram: [u8], source: Endpoint) -> Reply? {
   }
 
   claim if result is some(reply) {
-    every t: u16 { rfc.names_unknown(reply.bytes, t) == is_refused(datagram, t) }
+    every t: u16 {
+      rfc.names_unknown(reply.bytes, t) == is_refused(datagram, t, places)
+    }
   }
 
-  // Only a success comes from the other port, and only on request.
+  // Only a success comes from the other address or port, and only on request.
   claim if result is some(reply) {
-    reply.from_other_port == (can_honor(datagram) and rfc.wants_other_port(datagram))
+    is_success = can_honor(datagram, places)
+    reply.change.other_address == (is_success and rfc.wants_other_address(datagram))
+      and reply.change.other_port == (is_success and rfc.wants_other_port(datagram))
+  }
+
+  // With two addresses, a success says where it comes from, and gives the other address and port.
+  // No other reply says either.
+  claim if result is some(reply) {
+    if places is some(Places { asked, other }) and can_honor(datagram, places) {
+      rfc.other_address(reply.bytes) == other
+        and rfc.response_origin(reply.bytes) is some(origin)
+        and origin.address == (if reply.change.other_address { other } else { asked }).address
+        and origin.port == (if reply.change.other_port { other } else { asked }).port
+    } else {
+      names_no_places(reply.bytes)
+    }
   }
 
   // A forged request gains an attacker little.
-  claim if result is some(reply) { reply.bytes.size <= datagram.size + 40 }
+  claim if result is some(reply) {
+    is_long = places is some(both) and can_honor(datagram, places) and not are_ipv4(source, both)
+    reply.bytes.size <= datagram.size + if is_long { 72 } else { 40 }
+  }
 
   request = stun.parse(datagram) catch _ { return none }
   if request.type_number != MessageType.binding_request.number { return none }
 
-  // An error always comes from the port that was asked, so that the caller's router lets it in.
-  refused = refused_types(request)
+  // An error always comes from where the request was sent, so that the caller's router lets it in.
+  refused = refused_types(request, has_other_address: places is not none)
   if not refused.is_empty() { return Reply { bytes: name_refused(request, refused) } }
   change = request.change() else return Reply { bytes: bad_request(request) }
-  Reply { bytes: reflect(request, source), from_other_port: change.other_port }
+  Reply { bytes: reflect(request, source, places, change), change }
 }
 
 // Lists the attributes that the request requires and the server can't honor, each once and in
-// ascending order. It has no other address to answer from, and if it ignored a request for that,
-// the caller would think that its router lets in any host. RFC 5780 has it name CHANGE-REQUEST.
-fn refused_types(request: Message) -> List<u16> {
+// ascending order. If it has no other address to answer from, and ignored a request for that, the
+// caller would think that its router lets in any host. RFC 5780 has it name CHANGE-REQUEST.
+fn refused_types(request: Message, has_other_address: Bool) -> List<u16> {
   claim result.size <= request.attributes.size + 1
     and (result.is_empty() or request.attributes.size > 0)
   claim every t: u16 {
     result.has(t)
       == ((stun.first_value(request.attributes, t) is not none and stun.is_required_but_unknown(t))
-        or (t == 3 and request.change() is some(change) and change.other_address))
+        or (t == 3
+          and not has_other_address
+          and request.change() is some(change)
+          and change.other_address))
   }
 
   var types = request.attributes.map(each => each.type_number).filter(stun.is_required_but_unknown)
-  if request.change() is some(change) and change.other_address {
+  if not has_other_address and request.change() is some(change) and change.other_address {
     types.push(AttributeType.change_request.number)
   }
 
@@ -92,9 +130,13 @@ spec fn is_reply_to(reply: [u8], request: Message) -> Bool {
     and rfc.has_fingerprint(reply) == (stun.first_value(request.attributes, 0x8028) is not none)
 }
 
+spec fn names_no_places(reply: [u8]) -> Bool {
+  rfc.value_from(reply, 20, 0x802b) is none and rfc.value_from(reply, 20, 0x802c) is none
+}
+
 fn name_refused(request: Message, types: [u16]) -> List<u8> {
   require types.size <= 16_384  // A message has no room for more attributes.
-  claim is_reply_to(result, request) and rfc.is_error(result, 420)
+  claim is_reply_to(result, request) and rfc.is_error(result, 420) and names_no_places(result)
   claim every t: u16 { rfc.names_unknown(result, t) == types.has(t) }
   claim result.size <= 60 + (2 * types.size + 3) / 4 * 4
 
@@ -106,17 +148,36 @@ fn name_refused(request: Message, types: [u16]) -> List<u8> {
 fn bad_request(request: Message) -> List<u8> {
   claim is_reply_to(result, request) and rfc.is_error(result, 400) and result.size <= 48
   claim every t: u16 { not rfc.names_unknown(result, t) }
+  claim names_no_places(result)
 
   code = stun.attribute(AttributeType.error_code.number, stun.encode_error(:bad_request))
   encode_reply(request, :binding_error, code)
 }
 
-fn reflect(request: Message, source: Endpoint) -> List<u8> {
-  claim is_reply_to(result, request) and rfc.reflects(result, source) and result.size <= 52
+fn reflect(request: Message, source: Endpoint, places: Places?, change: Change) -> List<u8> {
+  claim is_reply_to(result, request) and rfc.reflects(result, source)
+  claim if places is some(both) {
+    rfc.response_origin(result) == both.origin(change)
+      and rfc.other_address(result) == both.other
+      and result.size
+        <= (if are_ipv4(source, both) { 56 } else { 92 })
+          + (if rfc.has_fingerprint(result) { 8 } else { 0 })
+  } else {
+    names_no_places(result) and result.size <= 52
+  }
 
   address = stun.encode_address(source, request.id)
-  attributes = stun.attribute(AttributeType.xor_mapped_address.number, address)
+  var attributes = stun.attribute(AttributeType.xor_mapped_address.number, address)
+  if places is some(both) {
+    attributes.append(plain_address(:response_origin, both.origin(change)))
+    attributes.append(plain_address(:other_address, both.other))
+  }
+
   encode_reply(request, :binding_success, attributes)
+}
+
+fn plain_address(attribute_type: AttributeType, endpoint: Endpoint) -> List<u8> {
+  stun.attribute(attribute_type.number, stun.encode_plain_address(endpoint))
 }
 
 // A caller that sends a checksum may need one to tell STUN from its other traffic.

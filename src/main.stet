@@ -89,7 +89,7 @@ fn answer(socket: net.Socket, other: net.Socket, received: sockets.Received, dat
 
   // A reply that can't be sent is like one that's lost, and the caller will ask again.
   _ = Datagrams.reply_from(
-    if reply.from_other_port { other } else { socket },
+    if reply.change.other_port { other } else { socket },
     received.sender,
     received.sent_to,
     reply.bytes,

@@ -169,14 +169,22 @@ fn Network.cross_outward(edit self, request: Request) {
   @in_flight.push(@setup.answer(request, @mappings[at].seen_as))
 }
 
-// The real server refuses to change its address, so for one that can, it isn't told of that part.
 fn Setup.answer(self, request: Request, seen_as: Endpoint) -> InFlight {
-  moves = @can_change_address and @second_host is :outside and request.change.other_address
-  change = if moves { Change { other_port: request.change.other_port } } else { request.change }
-  reply = binding.respond(Request { ..request, change }.bytes(), seen_as) else panic("no reply")
+  opposite = Remote {
+    second_host: not request.to.second_host,
+    second_port: not request.to.second_port,
+  }
+
+  places: binding.Places? = if @can_change_address and @second_host is :outside {
+    binding.Places { asked: @address_of(request.to), other: @address_of(opposite) }
+  } else {
+    none
+  }
+
+  reply = binding.respond(request.bytes(), seen_as, places) else panic("no reply")
   sender = Remote {
-    second_host: request.to.second_host != moves,
-    second_port: request.to.second_port != reply.from_other_port,
+    second_host: request.to.second_host != reply.change.other_address,
+    second_port: request.to.second_port != reply.change.other_port,
   }
 
   InFlight { id: request.id, sender, seen_as, bytes: reply.bytes }
