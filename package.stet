@@ -3,6 +3,7 @@ stet 55 sha384:26ddffcae810c9e652173bd82c143449b901fbec22662ef3d37be99e9c436ea6b
 // All that this program may access. If its code needs more, stet check says what to add.
 limits src/main.stet
   may listen on $--host:($--port or 3478), $--host:($--other-port or 3479)
+  may listen on $--other-host:($--port or 3478), $--other-host:($--other-port or 3479)
 
 limits src/explain/main.stet
   may read $1

@@ -1,6 +1,7 @@
-// Helpers for writing datagrams out in tests.
+// Helpers for writing datagrams out in tests, and for sending them on a simulated network.
 import addr
 import codec
+import net
 
 // Spaces and line breaks are ignored.
 pub fn hex(text: Str) -> List<u8> {
@@ -47,4 +48,14 @@ pub fn rfc_reply() -> List<u8> {
       8028 0004 c07d4c96
       """,
   )
+}
+
+fn port_of(place: addr.Endpoint) -> net.Port { net.Port.of(place.port) else panic("that's a port") }
+
+pub fn listen_at(place: addr.Endpoint) -> net.Socket {
+  net.listen_udp(net.any_host("{place.address}"), port_of(place))
+}
+
+pub fn send_to(socket: net.Socket, to: addr.Endpoint, datagram: [u8]) {
+  expect Udp.send(socket, net.any_host("{to.address}"), port_of(to), datagram) is :sent
 }

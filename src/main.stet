@@ -1,6 +1,7 @@
 // A STUN server that tells each caller how its address looks from outside.
 must not panic
 
+import addr { Addr, Endpoint }
 import cli
 import error
 import io
@@ -8,37 +9,65 @@ import net
 import serving
 import sockets
 import tasks
+import /share/addresses
 import /share/rfc
-import ./binding
+import ./binding { Places }
 
 // Only `answer` replies, and the limits in package.stet allow no other way to send.
 claim never uses Udp.reply except [answer]
 claim never uses answer except [serve]
-claim never uses serve except [serve_both]
+claim never uses serve except [serve_all]
 
 // UDP can't carry more, so no request is dropped for its size.
 const max_datagram_size = 65_535
 
-// Answers STUN binding requests over UDP, on two ports.
+// Answers STUN binding requests over UDP, on two ports of one or two IP addresses.
 data Options is cli.Cli {
   host: net.Host,  // the address to listen on: 0.0.0.0 for all of IPv4, or :: for IPv6 too
+  other_host: net.Host?,  // a second IP address to listen on, if --host is an exact one
   port: net.Port = 3478,  // the port that callers ask first
   other_port: net.Port = 3479,  // the second port
 }
   where port != other_port, "--port and --other-port have to differ",
-    port != 0 and other_port != 0, "callers have to know the ports, so neither can be 0"
+    port != 0 and other_port != 0, "callers have to know the ports, so neither can be 0",
+    other_host is none or address_pair(host, other_host) is not none,
+    "--host and --other-host have to be different IP addresses of one family, and neither a wildcard nor multicast"
 
-// Answers what arrives at `socket`. Returns when it's canceled, or if the socket fails.
-fn serve(socket: net.Socket, other: net.Socket) {
+// Returns none unless a reply could come from either host, and could truly say which.
+fn address_pair(host: Str, other_host: net.Host?) -> (Addr, Addr)? {
+  first = (try addr.parse_with_zone(host)).0.unmapped()
+  second = (try addr.parse_with_zone(try other_host)).0.unmapped()
+  if first == second or not addresses.is_same_family(first, second) { return none }
+  if addresses.is_unicast(first) and addresses.is_unicast(second) { (first, second) } else { none }
+}
+
+// Sockets 0 and 1 are at --host, and 2 and 3 at --other-host. The odd ones are at --other-port.
+type Server {
+  sockets: List<net.Socket>,
+  endpoints: [Endpoint; 4]?,  // Where each socket is, if there's a second host.
+} where sockets.size == if endpoints is none { 2 } else { 4 }
+
+fn Server.places(self, asked: Size) -> Places? {
+  require asked < @sockets.size
+
+  endpoints = try @endpoints
+  Places { asked: endpoints[asked], other: endpoints[3 - asked] }
+}
+
+// Answers what arrives at the socket with this number. Returns when it's canceled, or if that
+// fails.
+fn serve(server: Server, number: Size) {
+  require number < server.sockets.size
+
   // Each datagram is received whole, and is answered before the next is received.
   claim before Datagrams.receive(from, into, limit) {
-    identical(from, socket) and into.is_empty() and limit >= 65_535
+    identical(from, server.sockets[number]) and into.is_empty() and limit >= 65_535
   }
 
   claim answer.calls.size == Datagrams.receive.calls.count(call => call.result is some(:ok(_)))
-  claim before answer(asked, alternate, received, bytes) {
-    identical(asked, socket)
-      and identical(alternate, other)
+  claim before answer(its_server, asked, received, bytes) {
+    identical(its_server, server)
+      and asked == number
       and last Datagrams.receive(_, into, _) returned :ok(latest)
       and latest == received
       and into == bytes
@@ -51,8 +80,8 @@ fn serve(socket: net.Socket, other: net.Socket) {
   datagram.reserve(max_datagram_size + 1)
   loop {
     datagram.clear()
-    match Datagrams.receive(socket, edit datagram, max_datagram_size) {
-      :ok(received) => answer(socket, other, received, datagram)
+    match Datagrams.receive(server.sockets[number], edit datagram, max_datagram_size) {
+      :ok(received) => answer(server, number, received, datagram)
       :timed_out => {}
       :failed(reason) => return Log.line("reflector: can't receive: {reason}")
       :canceled | :malformed => return
@@ -60,51 +89,81 @@ fn serve(socket: net.Socket, other: net.Socket) {
   }
 }
 
-fn answer(socket: net.Socket, other: net.Socket, received: sockets.Received, datagram: [u8]) {
+spec fn is_success(reply: [u8]) -> Bool { rfc.word(reply, 0) == 0x0101 }
+
+// A reply is due from the other host or port just when it's a success, and the request asked for
+// that.
+spec fn due_from(asked: Int, request: [u8], reply: [u8]) -> Int {
+  is_other_host = (asked >= 2) != (is_success(reply) and rfc.wants_other_address(request))
+  is_other_port = (asked % 2 == 1) != (is_success(reply) and rfc.wants_other_port(request))
+  (if is_other_host { 2 } else { 0 }) + (if is_other_port { 1 } else { 0 })
+}
+
+// Whether this is the reply for the sender's address, from the socket that it's due from. With two
+// hosts, a success has to say where that socket is, and where the one opposite `asked` is.
+spec fn Server.may_send(
+  self,
+  asked: Size,
+  request: [u8],
+  from: net.Socket,
+  to: net.Peer,
+  reply: [u8],
+) -> Bool {
+  number = due_from(asked, request, reply)
+  to.endpoint() is some(address)
+    and binding.respond(request, address, @places(asked)) is some(expected)
+    and reply == expected.bytes
+    and number < @sockets.size
+    and identical(from, @sockets[number])
+    and if @endpoints is some(endpoints) and is_success(reply) {
+      rfc.response_origin(reply) == endpoints[number]
+        and rfc.other_address(reply) == endpoints[3 - asked]
+    }
+}
+
+fn answer(server: Server, asked: Size, received: sockets.Received, datagram: [u8]) {
+  require asked < server.sockets.size
+
   // An intact request from a sender that has an address gets one reply. Anything else gets none.
   spec is_due = rfc.is_binding_request(datagram) and received.sender.endpoint() is not none
-  claim Datagrams.reply_from.calls.size == if is_due { 1 } else { 0 }
+  claim Datagrams.reply_from.calls.size + Udp.reply.calls.size == if is_due { 1 } else { 0 }
 
-  // It's the reply for the sender's address. It goes there, from the IP address that was asked.
-  claim before Datagrams.reply_from(_, to, at, bytes) {
+  // It goes to the sender, from the IP address that was asked, or else from the other host's own.
+  claim before Datagrams.reply_from(from, to, at, bytes) {
     to == received.sender
+      and server.may_send(asked, datagram, from, to, bytes)
+      and due_from(asked, datagram, bytes) / 2 == asked / 2
       and at == received.sent_to
-      and to.endpoint() is some(address)
-      and binding.respond(datagram, address) is some(expected)
-      and bytes == expected.bytes
   }
 
-  // It leaves by the other socket just when it's a success, and the request asked for that.
-  claim before Datagrams.reply_from(from, _, _, bytes) {
-    if rfc.word(bytes, 0) == 0x0101 and rfc.wants_other_port(datagram) {
-      identical(from, other)
-    } else {
-      identical(from, socket)
-    }
+  claim before Udp.reply(from, to, bytes) {
+    to == received.sender
+      and server.may_send(asked, datagram, from, to, bytes)
+      and due_from(asked, datagram, bytes) / 2 != asked / 2
   }
 
   // A forged datagram from [::]:0 has no address, so there's nobody to answer.
   source = received.sender.endpoint() else return
-  reply = binding.respond(datagram, source) else return
+  reply = binding.respond(datagram, source, server.places(asked)) else return
 
   // A reply that can't be sent is like one that's lost, and the caller will ask again.
-  _ = Datagrams.reply_from(
-    if reply.change.other_port { other } else { socket },
-    received.sender,
-    received.sent_to,
-    reply.bytes,
-  )
+  number = if reply.change.other_port { asked ^ 1 } else { asked }
+  if reply.change.other_address {
+    // `reply_from` would put the address that was asked in place of this socket's.
+    _ = Udp.reply(server.sockets[number ^ 2], received.sender, reply.bytes)
+  } else {
+    _ = Datagrams.reply_from(server.sockets[number], received.sender, received.sent_to, reply.bytes)
+  }
 }
 
-// Returns once either socket's loop has ended.
-fn serve_both(first: net.Socket, second: net.Socket) {
-  // Each socket is the other's alternate.
-  claim before serve(socket, other) {
-    (identical(socket, first) and identical(other, second))
-      or (identical(socket, second) and identical(other, first))
-  }
+// Returns once any socket's loop has ended.
+fn serve_all(server: Server) {
+  claim before serve(its_server, _) { identical(its_server, server) }
 
-  _ = tasks.race(() => serve(first, second), () => serve(second, first))
+  tasks.each_index(server.sockets.size, number => {
+    serve(server, number)
+    tasks.cancel_siblings()
+  })
 }
 
 // On a machine with several addresses, the system might send a reply from the wrong one. So each
@@ -124,26 +183,67 @@ spec fn is_open_at(socket: net.Socket, host: net.Host, port: net.Port) -> Bool {
   }
 }
 
-fn main() -> u8 {
-  // The two sockets are at the two ports that the options name.
-  claim before serve_both(first, second) {
-    any cli.read<Options>(_, _, _, _, _) returned options {
-      is_open_at(first, options.host, options.port)
-        and is_open_at(second, options.host, options.other_port)
+// Whether the socket with this number is open there, and the server takes it to be there.
+spec fn Server.listens_at(self, number: Int, host: net.Host, port: net.Port) -> Bool {
+  number < @sockets.size
+    and is_open_at(@sockets[number], host, port)
+    and if @endpoints is some(endpoints) {
+      addr.parse_with_zone(host) is some((address, _))
+        and endpoints[number].address == address.unmapped()
+        and endpoints[number].port == port.number()
     }
+}
+
+spec fn Server.is_set_up_by(self, options: Options) -> Bool {
+  @listens_at(0, options.host, options.port)
+    and @listens_at(1, options.host, options.other_port)
+    and if options.other_host is some(other_host) {
+      @listens_at(2, other_host, options.port) and @listens_at(3, other_host, options.other_port)
+    } else {
+      @sockets.size == 2
+    }
+}
+
+fn Server.open(options: Options) -> Server {
+  claim if succeeds { result.is_set_up_by(options) }
+
+  Options { host, other_host, port, other_port } = options
+  var opened: List<net.Socket> = [listen(host, port), listen(host, other_port)]
+  if other_host is some(second_host) and address_pair(host, other_host) is some((first, second)) {
+    opened.push(listen(second_host, port))
+    opened.push(listen(second_host, other_port))
+    (even, odd) = (u16(port.number()), u16(other_port.number()))
+    endpoints = [
+      Endpoint { address: first, port: even },
+      Endpoint { address: first, port: odd },
+      Endpoint { address: second, port: even },
+      Endpoint { address: second, port: odd },
+    ]
+    return Server { sockets: opened, endpoints }
   }
 
-  Options { host, port, other_port } = cli.read<Options>("reflector") catch e {
-    return cli.report(e)
+  Server { sockets: opened, endpoints: none }
+}
+
+fn main() -> u8 {
+  // The sockets are at the hosts and ports that the options name.
+  claim before serve_all(server) {
+    any cli.read<Options>(_, _, _, _, _) returned options { server.is_set_up_by(options) }
   }
 
+  options = cli.read<Options>("reflector") catch e { return cli.report(e) }
   _serving = serving.begin()
-  first = listen(host, port) catch e { return io.report(1, "reflector: {e}") }
-  second = listen(host, other_port) catch e { return io.report(1, "reflector: {e}") }
-  Console.line("listening on {host}, ports {port} and {other_port}")
+  server = Server.open(options) catch e { return io.report(1, "reflector: {e}") }
+  Options { host, other_host, port, other_port } = options
+  if other_host is some(other) {
+    Console.line("listening on {host} and {other}, ports {port} and {other_port}")
+  } else {
+    Console.line("listening on {host}, ports {port} and {other_port}")
+  }
+
   was_told_to_stop = tasks.cancel_when(
     () => {
-      serve_both(first, second)
+      serve_all(server)
       tasks.is_canceled()
     },
     () => { _ = Signal.wait_for_term() },

@@ -1,8 +1,10 @@
 // These tests run the real main on a simulated network and clock.
 import server/scenarios {
-  checkpoint, run_command, send_sigterm, udp_connect_to, udp_listen_at, write_bytes,
+  becomes_true, checkpoint, run_command, send_sigterm, start_command, udp_connect_to, udp_listen_at,
+  write_bytes,
 }
-import /share/samples { hex, message, request }
+import /share/samples { endpoint, hex, listen_at, message, request, send_to }
+import /share/stun
 
 with scenarios
 
@@ -106,7 +108,99 @@ test "a port that's taken is reported" {
 test "if a socket fails, the server says so and doesn't carry on with one port" {
   scenarios.run(main, autostart: false, () => {
     Datagrams.receive.answer_next(:failed(:closed))
-    result = run_command("--host 127.0.0.1")
+    result = run_command("--host 127.0.0.1 {each("", "--other-host 127.0.0.2")}")
     expect result.exit_code == 1 and result.stderr.contains("a socket failed")
+  })
+}
+
+fn with_two_hosts(host: Str, other_host: Str, scenario: fn()) {
+  scenarios.run(main, autostart: false, () => {
+    server = start_command("--host {host} --other-host {other_host}")
+    greeting = "listening on {host} and {other_host}, ports 3478 and 3479\n"
+    expect becomes_true(1s, () => server.stdout() == greeting)
+    scenario()
+    server.signal(:term)
+    expect server.wait_for_exit(1s) == 0
+  })
+}
+
+// Returns the one reply, and where it came from.
+fn ask(socket: net.Socket, to: Endpoint, datagram: [u8]) -> (List<u8>, Endpoint) {
+  send_to(socket, to, datagram)
+  var reply = List<u8>()
+  :ok(_, sender) = tasks.limit_waits(1s, () => Udp.receive(socket, edit reply, 1000))
+    else panic("there's no reply")
+  expect tasks.limit_waits(1s, () => Udp.receive(socket, edit reply, 1000)) is :timed_out
+  (reply, sender.endpoint() else panic("a sender has an address"))
+}
+
+fn place(hosts: [Str], host: Int, port: Int) -> Endpoint {
+  endpoint(addr.join_host_port(hosts[host % 2], u16(3478 + port % 2)))
+}
+
+test "with two hosts, a success leaves from where it's asked to, and says so" {
+  hosts: [Str; 2] = each(["127.0.0.1", "127.0.0.2"], ["2001:db8::1", "2001:db8::2"])
+  is_ipv6 = hosts[0].has(':')
+  with_two_hosts(hosts[0], hosts[1], () => {
+    socket = listen_at(endpoint(if is_ipv6 { "[::1]:40000" } else { "127.0.0.9:40000" }))
+    (host, port, new_host, new_port) = (each(0, 1), each(0, 1), each(0, 1), each(0, 1))
+    flags = 4 * new_host + 2 * new_port
+    (reply, sender) = ask(socket, place(hosts, host, port), request("0003 0004 {flags.hex(8)}"))
+    expect sender == place(hosts, host + new_host, port + new_port)
+    expect reply.size == if is_ipv6 { 92 } else { 56 }
+    expect stun.parse(reply).attributes[1..].map(each => (each.type_number, copy each.value)) == [
+      (0x802b, stun.encode_plain_address(sender)),
+      (0x802c, stun.encode_plain_address(place(hosts, host + 1, port + 1))),
+    ]
+  })
+}
+
+test "with two hosts, an error leaves from where its request was sent" {
+  with_two_hosts("127.0.0.1", "127.0.0.2", () => {
+    asked = place(["127.0.0.1", "127.0.0.2"], each(0, 1), each(0, 1))
+    (reply, sender) =
+      ask(net.listen_udp("127.0.0.9", 40_000), asked, request("0003 0004 00000006 7fff 0000"))
+    expect sender == asked and reply.size == 56 and reply.ends_with(hex("000a 0002 7fff 0000"))
+  })
+}
+
+test "callers at all four places at once are each answered from the opposite one" {
+  hosts: [Str; 2] = ["127.0.0.1", "127.0.0.2"]
+  with_two_hosts(hosts[0], hosts[1], () => {
+    simulate(only: [], () => tasks.each_index(4, i => {
+      socket = listen_at(endpoint("127.0.0.1:{40_000 + i}"))
+      (reply, sender) = ask(socket, place(hosts, i / 2, i), request("0003 0004 00000006"))
+      expect sender == place(hosts, i / 2 + 1, i + 1)
+        and reply[20..32] == reflection(40_000 + i)[20..]
+    }))
+  })
+}
+
+test "two hosts have to be different IP addresses of one family, and each one host's own" {
+  scenarios.run(main, autostart: false, () => {
+    (a, b) = each(
+      ("0.0.0.0", "127.0.0.2"),
+      ("127.0.0.1", "127.0.0.1"),
+      ("127.0.0.1", "::1"),
+      ("localhost", "127.0.0.2"),
+      ("::", "::1"),
+      ("224.0.0.1", "127.0.0.1"),
+      ("ff02::1", "::1"),
+      ("::1", "0:0::1"),
+      ("127.0.0.1", "::ffff:127.0.0.1"),
+      ("::1", "::ffff:127.0.0.1"),
+      ("::ffff:0.0.0.0", "127.0.0.1"),
+    )
+    result = run_command(each("--host {a} --other-host {b}", "--host {b} --other-host {a}"))
+    expect result.exit_code == 2 and result.stdout == "" and result.stderr.contains("one family")
+  })
+}
+
+test "with two hosts, the server doesn't start unless it has all four places" {
+  scenarios.run(main, autostart: false, () => {
+    taken = place(["127.0.0.1", "127.0.0.2"], each(0, 1), each(0, 1))
+    _holder = listen_at(taken)
+    result = run_command("--host 127.0.0.1 --other-host 127.0.0.2")
+    expect result.exit_code == 1 and result.stdout == "" and result.stderr.contains("{taken}")
   })
 }

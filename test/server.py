@@ -1,5 +1,6 @@
 #!/usr/bin/env python3
 """Tries the built server on real sockets, with STUN code that shares nothing with the server's."""
+import itertools
 import os
 import random
 import socket
@@ -15,8 +16,8 @@ COOKIE = bytes.fromhex("2112a442")
 
 
 @contextmanager
-def server(host):
-    arguments = ["--host", host, "--port", str(PORTS[0]), "--other-port", str(PORTS[1])]
+def server(host, *more):
+    arguments = ["--host", host, *more, "--port", str(PORTS[0]), "--other-port", str(PORTS[1])]
     process = subprocess.Popen([os.environ["PROGRAM"], *arguments], stdout=subprocess.PIPE)
     try:
         assert process.stdout.readline().startswith(b"listening")
@@ -69,6 +70,25 @@ def check_both_ports(sock, host):
         for attributes, port in (([], asked), ([(3, b"\0\0\0\2")], other)):
             kind, found, sender = ask(sock, (host, asked), attributes)
             assert (kind, found[0x20], sender) == (0x101, sock.getsockname()[:2], (host, port))
+
+
+def plain(value):
+    assert value[:2] == b"\0\1"
+    return socket.inet_ntoa(value[4:]), int.from_bytes(value[2:4], "big")
+
+
+def check_four_places(sock):
+    hosts = ("127.0.0.1", "127.0.0.2")
+    for host, port, new_host, new_port in itertools.product((0, 1), repeat=4):
+        to, change = (hosts[host], PORTS[port]), (3, bytes([0, 0, 0, 4 * new_host + 2 * new_port]))
+        kind, found, sender = ask(sock, to, [change])
+        assert (kind, list(found)) == (0x101, [0x20, 0x802B, 0x802C, 0x8028])
+        assert found[0x20] == sock.getsockname()
+        assert sender == plain(found[0x802B]) == (hosts[host ^ new_host], PORTS[port ^ new_port])
+        assert plain(found[0x802C]) == (hosts[1 - host], PORTS[1 - port])
+
+        kind, found, sender = ask(sock, to, [change, (0x7FFF, b"")])
+        assert (kind, list(found), found[10], sender) == (0x111, [9, 10, 0x8028], b"\x7f\xff", to)
 
 
 def check_largest_requests():
@@ -151,6 +171,19 @@ with server("127.0.0.1") as running:
     check_many_callers()
     check_flood(running)
 
+with server("127.0.0.1", "--other-host", "127.0.0.2") as running:
+    check_four_places(caller("127.0.0.9"))
+    check_largest_requests()
+    check_junk()
+    check_vanished_callers()
+    check_many_callers()
+    check_flood(running)
+
+with server("127.0.0.2"):
+    to = ("127.0.0.2", PORTS[1])
+    kind, found, sender = ask(caller(), to, [(3, b"\0\0\0\6"), (0x7FFF, b"")])
+    assert (kind, found[10], sender) == (0x111, b"\0\3\x7f\xff", to)
+
 # Left to itself, the system would send the other port's reply from 127.0.0.1.
 with server("0.0.0.0"):
     check_both_ports(caller(), "127.0.0.9")
@@ -159,5 +192,10 @@ if has_ipv6():
     with server("::"):
         check_both_ports(caller("::1"), "::1")
         check_both_ports(caller(), "127.0.0.9")
+
+    # An IPv4-mapped address counts as IPv4, though its socket is of another kind.
+    for host, other in (("::ffff:127.0.0.1", "127.0.0.2"), ("127.0.0.1", "::ffff:127.0.0.2")):
+        with server(host, "--other-host", other):
+            check_four_places(caller("127.0.0.9"))
 else:
     print("this machine has no IPv6, so that wasn't tried")
