@@ -166,17 +166,50 @@ fn reflect(request: Message, source: Endpoint, places: Places?, change: Change) 
     names_no_places(result) and result.size <= 52
   }
 
-  address = stun.encode_address(source, request.id)
-  var attributes = stun.attribute(AttributeType.xor_mapped_address.number, address)
-  if places is some(both) {
-    attributes.append(plain_address(:response_origin, both.origin(change)))
-    attributes.append(plain_address(:other_address, both.other))
-  }
+  reflection =
+    stun.attribute(AttributeType.xor_mapped_address.number, stun.encode_address(source, request.id))
+  both = places else return encode_reply(request, :binding_success, reflection)
+  origin = plain_address(:response_origin, both.origin(change))
+  other = plain_address(:other_address, both.other)
+  reply = encode_reply(request, :binding_success, concat([reflection, origin, other]))
+  proof places_are_found(reply, reflection, origin, other)
+  reply
+}
 
-  encode_reply(request, :binding_success, attributes)
+spec fn is_attribute(bytes: [u8], type_number: u16) -> Bool {
+  bytes.size % 4 == 0 and rfc.word(bytes, 0) == type_number and rfc.word(bytes, 2) == bytes.size - 4
+}
+
+// A caller that walks these three attributes of a reply finds the last two.
+proof fn places_are_found(reply: [u8], reflection: [u8], origin: [u8], other: [u8]) {
+  spec attributes = reflection + origin + other
+
+  require is_attribute(reflection, 0x0020),
+    is_attribute(origin, 0x802b),
+    is_attribute(other, 0x802c)
+  require 20 + attributes.size <= reply.size and reply[20..20 + attributes.size] == attributes
+
+  claim stun.are_whole(attributes, 0)
+  claim rfc.value_from(reply, 20, 0x802b) == origin[4..]
+  claim rfc.value_from(reply, 20, 0x802c) == other[4..]
+
+  spec (second, third) = (reflection.size, reflection.size + origin.size)
+  prove rfc.after(attributes, 0) == second
+    and rfc.after(attributes, second) == third
+    and rfc.after(attributes, third) == attributes.size
+  prove stun.are_whole(attributes, third)
+  prove stun.are_whole(attributes, second)
+  prove rfc.after(reply, 20) == 20 + second and rfc.after(reply, 20 + second) == 20 + third
+  prove rfc.value_from(reply, 20 + second, 0x802b) == origin[4..]
+  prove rfc.value_from(reply, 20 + third, 0x802c) == other[4..]
+  prove rfc.value_from(reply, 20 + second, 0x802c) == other[4..]
 }
 
 fn plain_address(attribute_type: AttributeType, endpoint: Endpoint) -> List<u8> {
+  claim result.size == if endpoint.address is :v4(_) { 12 } else { 24 }
+  claim rfc.word(result, 0) == attribute_type.number and rfc.word(result, 2) == result.size - 4
+  claim rfc.plain_address_in(result[4..]) == endpoint
+
   stun.attribute(attribute_type.number, stun.encode_plain_address(endpoint))
 }
 

@@ -34,24 +34,34 @@ data Options is cli.Cli {
     "--host and --other-host have to be different IP addresses of one family, and neither a wildcard nor multicast"
 
 // Returns none unless a reply could come from either host, and could truly say which.
-fn address_pair(host: Str, other_host: net.Host?) -> (Addr, Addr)? {
+fn address_pair(host: Str, other_host: net.Host?) -> [Addr; 2]? {
   first = (try addr.parse_with_zone(host)).0.unmapped()
   second = (try addr.parse_with_zone(try other_host)).0.unmapped()
   if first == second or not addresses.is_same_family(first, second) { return none }
-  if addresses.is_unicast(first) and addresses.is_unicast(second) { (first, second) } else { none }
+  if addresses.is_unicast(first) and addresses.is_unicast(second) { [first, second] } else { none }
 }
 
 // Sockets 0 and 1 are at --host, and 2 and 3 at --other-host. The odd ones are at --other-port.
 type Server {
   sockets: List<net.Socket>,
-  endpoints: [Endpoint; 4]?,  // Where each socket is, if there's a second host.
-} where sockets.size == if endpoints is none { 2 } else { 4 }
+  hosts: [Addr; 2]?,  // This is none if there's no second host.
+  ports: [u16; 2],
+} where sockets.size == if hosts is none { 2 } else { 4 }
 
 fn Server.places(self, asked: Size) -> Places? {
   require asked < @sockets.size
 
-  endpoints = try @endpoints
-  Places { asked: endpoints[asked], other: endpoints[3 - asked] }
+  hosts = try @hosts
+  (host, port) = (asked / 2, asked % 2)
+  Places {
+    asked: Endpoint { address: hosts[host], port: @ports[port] },
+    other: Endpoint { address: hosts[1 - host], port: @ports[1 - port] },
+  }
+}
+
+// Where the socket with this number is. Main's claim holds the sockets to that.
+spec fn Server.endpoint(self, number: Int) -> Endpoint? {
+  Endpoint { address: try (try @hosts).get(number / 2), port: try @ports.get(number % 2) }
 }
 
 // Answers what arrives at the socket with this number. Returns when it's canceled, or if that
@@ -115,9 +125,9 @@ spec fn Server.may_send(
     and reply == expected.bytes
     and number < @sockets.size
     and identical(from, @sockets[number])
-    and if @endpoints is some(endpoints) and is_success(reply) {
-      rfc.response_origin(reply) == endpoints[number]
-        and rfc.other_address(reply) == endpoints[3 - asked]
+    and if @hosts is not none and is_success(reply) {
+      rfc.response_origin(reply) == @endpoint(number)
+        and rfc.other_address(reply) == @endpoint(3 - asked)
     }
 }
 
@@ -148,6 +158,11 @@ fn answer(server: Server, asked: Size, received: sockets.Received, datagram: [u8
 
   // A reply that can't be sent is like one that's lost, and the caller will ask again.
   number = if reply.change.other_port { asked ^ 1 } else { asked }
+  prove due_from(asked, datagram, reply.bytes)
+      == if reply.change.other_address { number ^ 2 } else { number } by {
+    cases asked
+  }
+
   if reply.change.other_address {
     // `reply_from` would put the address that was asked in place of this socket's.
     _ = Udp.reply(server.sockets[number ^ 2], received.sender, reply.bytes)
@@ -187,10 +202,11 @@ spec fn is_open_at(socket: net.Socket, host: net.Host, port: net.Port) -> Bool {
 spec fn Server.listens_at(self, number: Int, host: net.Host, port: net.Port) -> Bool {
   number < @sockets.size
     and is_open_at(@sockets[number], host, port)
-    and if @endpoints is some(endpoints) {
-      addr.parse_with_zone(host) is some((address, _))
-        and endpoints[number].address == address.unmapped()
-        and endpoints[number].port == port.number()
+    and if @hosts is not none {
+      @endpoint(number) is some(endpoint)
+        and addr.parse_with_zone(host) is some((address, _))
+        and endpoint.address == address.unmapped()
+        and endpoint.port == port.number()
     }
 }
 
@@ -209,20 +225,13 @@ fn Server.open(options: Options) -> Server {
 
   Options { host, other_host, port, other_port } = options
   var opened: List<net.Socket> = [listen(host, port), listen(host, other_port)]
-  if other_host is some(second_host) and address_pair(host, other_host) is some((first, second)) {
-    opened.push(listen(second_host, port))
-    opened.push(listen(second_host, other_port))
-    (even, odd) = (u16(port.number()), u16(other_port.number()))
-    endpoints = [
-      Endpoint { address: first, port: even },
-      Endpoint { address: first, port: odd },
-      Endpoint { address: second, port: even },
-      Endpoint { address: second, port: odd },
-    ]
-    return Server { sockets: opened, endpoints }
+  if other_host is some(other) {
+    opened.push(listen(other, port))
+    opened.push(listen(other, other_port))
   }
 
-  Server { sockets: opened, endpoints: none }
+  ports = [u16(port.number()), u16(other_port.number())]
+  Server { sockets: opened, hosts: address_pair(host, other_host), ports }
 }
 
 fn main() -> u8 {
