@@ -280,6 +280,11 @@ pub fn Message.change(self) -> Change? {
   Change { other_address: (flags & 4) != 0, other_port: (flags & 2) != 0 }
 }
 
+// Encodes the value of a CHANGE-REQUEST.
+pub fn encode_change(change: Change) -> [u8; 4] {
+  [0, 0, 0, (if change.other_address { 4 } else { 0 }) | (if change.other_port { 2 } else { 0 })]
+}
+
 pub table ErrorCode | hundreds: u8 | rest: u8 | reason: Str {
   bad_request       | 4            | 0        | "Bad Request"
   unknown_attribute | 4            | 20       | "Unknown Attribute"

@@ -1,0 +1,79 @@
+// Asks a STUN server the questions that tell routers apart, and prints the record for `explain`.
+must only panic explicitly
+
+import addr { Addr, Endpoint }
+import cli
+import error
+import io
+import net
+import /share/stun { TransactionId }
+import ./question { Answer, Question }
+import ./record { Recorder }
+
+const tries = 3
+const wait_per_try = 1s
+
+// Six questions take at most 18 seconds. This only cuts in if printing has held them up.
+const max_time = 19s
+
+// Asks a STUN server about this device's router, and prints what's sent and received for `explain`.
+data Options {
+  host: net.Host,               // the server's IP address or name
+  port: net.Port = 3478,        // the port to ask first
+  other_port: net.Port = 3479,  // the second port, unless the server names its own
+}
+  where port != other_port, "--port and --other-port have to differ",
+    port != 0 and other_port != 0, "neither port can be 0"
+
+Options is cli.Cli { host as "HOST" }
+
+fn ask(recorder: Recorder, asked: Question, give_up_at: MonotonicTime) -> Answer? {
+  // Each try is the same request, with an identifier that was drawn for this question.
+  claim Recorder.send.calls.size <= 3
+  claim before Recorder.send(_, to, datagram) {
+    to == asked.to
+      and any Random.bytes(_) returned id { question.asks_for(datagram, asked.change, id) }
+  }
+
+  var id: TransactionId = [0; 12]
+  id.copy_from(Random.bytes(id.size))
+  request = question.request(asked.change, id)
+  for _ in 0..tries {
+    deadline = min(Clock.monotonic() + wait_per_try, give_up_at)
+    recorder.send(asked.to, request)
+    while recorder.receive(deadline) is some(datagram) {
+      if question.read_answer(datagram, id) is some(answer) { return answer }
+    }
+  }
+
+  none
+}
+
+fn ask_all(recorder: Recorder, server: Endpoint) {
+  give_up_at = Clock.monotonic() + max_time
+  match ask(recorder, Question { to: server }, give_up_at) {
+    none => fail error.other("no answer came from {server}")
+    some(:error) => fail error.other("the request to {server} got an error")
+    some(:success) => {}
+  }
+}
+
+// Returns the host's first address, and that as a host, with any zone that it was given with.
+fn look_up(host: net.Host) -> (Addr, net.Host) {
+  if addr.parse_with_zone(host) is some((address, some(_))) { return (address, host) }
+  :ok([address, ..]) = Dns.lookup(host) else fail error.other("can't look up {host}")
+  (address, net.any_host("{address}"))
+}
+
+fn probe(options: Options) {
+  (address, host) = look_up(options.host)
+  recorder = Recorder.open(host, options.port)
+  ask_all(recorder, Endpoint { address, port: u16(options.port.number()) })
+}
+
+fn main() -> u8 {
+  options = cli.read<Options>("probe") catch e { return cli.report(e) }
+  probe(options) catch e { return io.report(1, "probe: {e}") }
+
+  0
+}

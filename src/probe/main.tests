@@ -1,0 +1,119 @@
+// These tests run the real main on a simulated network and clock.
+import server/scenarios { run_command }
+import /share/samples { endpoint, hex }
+import ./peers { Arrival, Outgoing }
+
+with scenarios
+
+const server = "127.0.0.1:3478"
+const stranger = "127.0.0.66:666"
+
+fn scene(steps: fn()) { scenarios.run(main, autostart: false, steps) }
+
+// A message of this type and with no attributes, which has the request's identifier.
+fn bare(message_type: Str, request: Arrival) -> Outgoing {
+  Outgoing { from: request.at, bytes: concat([hex("{message_type} 0000"), request.bytes[4..20]]) }
+}
+
+test "a silent server is asked three times, a second apart" {
+  scene(() => {
+    run = peers.run("127.0.0.1", [server], _ => [])
+    expect run.exit_code == 1 and run.stderr == "probe: no answer came from {server}\n"
+    expect run.outline() == List.filled(3, "sent {server}") and Set.of(run.lines[1..]).size == 1
+    expect run.times == [0s, 1s, 2s] and run.duration == 3s
+  })
+}
+
+test "a stranger's datagrams are recorded, and don't change the timing" {
+  scene(() => {
+    run = peers.run("127.0.0.1", [server, stranger], _ => List.filled_by(10, i => Outgoing {
+      from: endpoint(stranger),
+      bytes: hex("010203"),
+      delay: 100ms * i,
+    }))
+
+    expect run.exit_code == 1 and run.duration == 3s and run.arrivals.size == 3
+    expect run.lines.count(line => line == "received {stranger} 010203") == 30
+  })
+}
+
+test "an error to the first question ends the run" {
+  scene(() => {
+    run = peers.run("127.0.0.1", [server], request => [bare("0111", request)])
+    expect run.exit_code == 1 and run.stderr == "probe: the request to {server} got an error\n"
+    expect run.outline() == ["sent {server}", "received {server}"]
+  })
+}
+
+test "what isn't an answer is recorded unchanged, and the question goes on" {
+  scene(() => {
+    run = peers.run("127.0.0.1", [server], request => {
+      success = bare("0101", request)
+      [
+        Outgoing { ..success, bytes: [] },
+        Outgoing { ..success, bytes: success.bytes + hex("00") },
+        Outgoing { ..success, bytes: samples.message("0101") },
+        Outgoing { ..success, bytes: List.filled(65_507, u8(0xab)) },
+        bare("0001", request),
+      ]
+    })
+
+    try_once = ["sent {server}"] + List.filled(5, "received {server}")
+    expect run.exit_code == 1 and run.outline() == try_once + try_once + try_once
+  })
+}
+
+test "a datagram that the system refuses to send is a try, and isn't recorded" {
+  scene(() => {
+    Udp.send.answer_next(:refused)
+    run = peers.run("127.0.0.1", [server], _ => [])
+    expect run.exit_code == 1 and run.lines.size == 3 and run.duration == 3s
+    expect run.stderr.starts_with("probe: can't send to {server}\n")
+  })
+}
+
+test "a name stands for its first address" {
+  scene(() => {
+    Dns.lookup.answer_next(:ok([endpoint(server).address, endpoint(stranger).address]))
+    run = peers.run("stun.example --port 5000", ["127.0.0.1:5000"], _ => [])
+    expect run.outline() == List.filled(3, "sent 127.0.0.1:5000")
+  })
+}
+
+test "a name that can't be looked up exits with 1" {
+  scene(() => {
+    Dns.lookup.answer_next(each(:missing, :refused, :timed_out, :ok([])))
+    expect run_command("stun.example")
+      == scenarios.CommandResult { exit_code: 1, stderr: "probe: can't look up stun.example\n" }
+  })
+}
+
+test "a server that there's no route to, or a socket that fails, exits with 1" {
+  scene(() => {
+    match each(0, 1, 2) {
+      0 => Udp.connect.answer_next(:denied)
+      1 => Udp.send.answer_next(:closed)
+      else => Udp.receive.answer_next(:closed)
+    }
+
+    result = run_command("127.0.0.1")
+    expect result.exit_code == 1 and not result.stderr.contains("answer")
+  })
+}
+
+test "a bad option exits with 2" {
+  scene(() => {
+    result = run_command(
+      each(
+        "127.0.0.1 --port 3479",
+        "127.0.0.1 --other-port 3478",
+        "127.0.0.1 --port 0",
+        "127.0.0.1 --other-port 0",
+        "127.0.0.1 --port 65536",
+        "127.0.0.1 127.0.0.2",
+        "",
+      )
+    )
+    expect result.exit_code == 2 and result.stdout == ""
+  })
+}

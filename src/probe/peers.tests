@@ -1,0 +1,98 @@
+// Plays the servers and strangers that the real main meets, on a simulated network and clock.
+import addr { Endpoint }
+import codec
+import net
+import sim
+import tasks
+import server/scenarios { start_command }
+import /share/samples { endpoint, listen_at }
+
+// A request that has reached one of the peers.
+pub data Arrival { at: Endpoint, sender: Endpoint, bytes: List<u8> }
+
+// A datagram that a peer sends to the device, this long after the request that caused it.
+pub data Outgoing { from: Endpoint, bytes: List<u8>, delay: Duration = 0s }
+
+pub data Run {
+  exit_code: Int,
+  stderr: Text,
+  lines: List<Text>,  // The record.
+  arrivals: List<Arrival>,
+  times: List<Duration>,  // When each of those was noticed, counting from the first tick.
+  duration: Duration,
+}
+
+// The peers look for requests this often.
+const tick = 50ms
+
+// Runs main, while peers at these places react to whatever reaches them. It also checks that the
+// record is just what the peers saw, and that main kept within its limits.
+pub fn run(arguments: Str, places: [Str], react: fn(Arrival) -> List<Outgoing>) -> Run {
+  sim.set_max_delay(0ms)  // The tests compare exact times.
+  endpoints = places.map(endpoint)
+  listeners = endpoints.map(listen_at)
+
+  // The simulated network doesn't choose an address for a socket that connects.
+  own = endpoint(if endpoints[0].address is :v4(_) { "127.0.0.9:1" } else { "[::1]:1" })
+  Datagrams.local_address.answer_next(:ip(own, 0))
+
+  process = start_command(arguments)
+  _ = tasks.sleep(tick / 2)  // Now no tick ties with a timeout of the first question.
+  start = Clock.monotonic()
+  var arrivals = List<Arrival>(), times = List<Duration>()
+  var pending = List<(Duration, net.Peer, Outgoing)>(), delivered = List<Text>()
+  while process.exit_code() is none {
+    now = Clock.monotonic() - start
+    expect now < 20s
+    for at, listener in listeners {
+      var bytes = List<u8>()
+      while Udp.receive_now(listener, edit bytes, 65_535) is :ok(_, peer) {
+        sender = peer.endpoint() else panic("a sender has an address")
+        arrival = Arrival { at: endpoints[at], sender, bytes: replace(edit bytes, []) }
+        for each in react(arrival) { pending.push((now + each.delay, peer, each)) }
+
+        arrivals.push(arrival)
+        times.push(now)
+      }
+    }
+
+    for (due, peer, each) in pending {
+      if due > now { continue }
+      at = endpoints.find(each.from) else panic("there's no peer at {each.from}")
+      expect Udp.reply(listeners[at], peer, each.bytes) is :sent
+      delivered.push("received {each.from} {codec.hex(each.bytes)}")
+    }
+
+    pending.retain(((due, _, _)) => due > now)
+    _ = tasks.sleep(tick)
+  }
+
+  lines: List<Text> = process.stdout().lines().map(line => copy line)
+  check_record(lines, arrivals, delivered)
+  exit_code = process.exit_code() else panic("it has ended")
+  Run {
+    exit_code,
+    stderr: process.stderr(),
+    lines,
+    arrivals,
+    times,
+    duration: Clock.monotonic() - start,
+  }
+}
+
+fn check_record(lines: [Text], arrivals: [Arrival], delivered: [Text]) {
+  expect arrivals.size <= 18
+    and Udp.send.calls.count(call => call.result is some(:sent)) == arrivals.size
+  expect arrivals.all(each => lines[0] == "local {each.sender}")
+
+  sent = lines.filter(line => line.starts_with("sent "))
+  expect sent.sorted() == arrivals.map(each => "sent {each.at} {codec.hex(each.bytes)}").sorted()
+
+  // Whatever came after the last answer was never received.
+  received = lines.filter(line => line.starts_with("received "))
+  count = Udp.receive.calls.count(call => call.result is some(:ok(_, _)))
+  expect received == delivered[..count] and lines.size == 1 + sent.size + received.size
+}
+
+// The record without its hex, or its first line.
+pub fn Run.outline(self) -> List<Text> { @lines[1..].map(line => copy line.cut_last(' ').0) }

@@ -1,0 +1,88 @@
+// A socket that prints each datagram that it sends or receives, in the form that `explain` reads.
+// Lines are printed as they happen, since a flood could outgrow any memory.
+import addr { Addr, Endpoint }
+import codec
+import error
+import io
+import net
+import sockets
+import tasks
+
+// UDP can't carry more, so no datagram is dropped for its size.
+const max_datagram_size = 65_535
+
+// The record has this for a forged datagram whose sender has no address.
+const nobody = Endpoint { address: :v6(0, 0), port: 0 }
+
+// `zone` is the number of the network interface, if the socket's address is link-local.
+pub type Recorder { socket: net.Socket, zone: u32 }
+
+fn host_of(address: Addr, zone: u32) -> net.Host {
+  needs_zone = zone != 0 and address.scope() is :link_local
+  net.any_host(if needs_zone { "{address}%{zone}" } else { "{address}" })
+}
+
+// Opens a socket at the device's address that leads to this server, and prints the `local` line.
+pub fn Recorder.open(server: net.Host, port: net.Port) -> Recorder {
+  // Connecting sends nothing, and has the system choose that address. The socket itself can't be
+  // connected, since it would then hear from nobody else.
+  :ok(route) = Udp.connect(server, port) else fail error.other("there's no route to {server}")
+  (chosen, zone) = address_of(route)
+  socket = net.listen_udp(host_of(chosen.address, zone), 0)
+  io.write_stdout("local {address_of(socket).0}\n")
+  Recorder { socket, zone }
+}
+
+fn address_of(socket: net.Socket) -> (Endpoint, u32) {
+  some(:ip(endpoint, zone)) =
+    Datagrams.local_address(socket) else fail error.other("can't learn this device's address")
+
+  (endpoint, zone)
+}
+
+// A datagram that the system refuses was never sent, so it isn't recorded.
+pub fn Recorder.send(self, to: Endpoint, datagram: [u8]) {
+  claim Udp.send.calls.size <= 1
+  claim before Udp.send(socket, host, port, bytes) {
+    identical(socket, @socket)
+      and host == host_of(to.address, @zone)
+      and port.number() == to.port
+      and bytes == datagram
+  }
+
+  claim io.write_stdout.calls.size == if Udp.send returned :sent { 1 } else { 0 }
+  claim before io.write_stdout(line) { line == "sent {to} {codec.hex(datagram)}\n" }
+
+  port = net.Port.of(to.port) else panic("every u16 is a port")
+  match Udp.send(@socket, host_of(to.address, @zone), port, datagram) {
+    :sent => io.write_stdout("sent {to} {codec.hex(datagram)}\n")
+    :refused => Log.line("probe: can't send to {to}")
+    else => fail error.other("the socket failed")
+  }
+}
+
+// Returns the next datagram, or none once the deadline has passed, even if more are waiting.
+pub fn Recorder.receive(self, deadline: MonotonicTime) -> List<u8>? {
+  claim Udp.receive.calls.size <= 1
+  claim before Udp.receive(socket, into, limit) {
+    identical(socket, @socket) and into.is_empty() and limit >= 65_535
+  }
+
+  claim io.write_stdout.calls.size == if Udp.receive returned :ok(_, _) { 1 } else { 0 }
+  claim before io.write_stdout(line) {
+    last Udp.receive(_, into, _) returned :ok(_, sender)
+      and line == "received {sender.endpoint() else nobody} {codec.hex(into)}\n"
+  }
+
+  time_left = deadline - Clock.monotonic()
+  if time_left <= 0s { return none }
+  var datagram = List<u8>()
+  match tasks.limit_waits(time_left, () => Udp.receive(@socket, edit datagram, max_datagram_size)) {
+    :ok(_, sender) => {
+      io.write_stdout("received {sender.endpoint() else nobody} {codec.hex(datagram)}\n")
+      datagram
+    }
+    :timed_out | :canceled => none
+    :refused | :closed | :malformed => fail error.other("the socket failed")
+  }
+}
