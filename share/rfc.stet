@@ -1,6 +1,6 @@
-// What RFC 8489 says that a datagram's bytes mean. Claims use these definitions to judge the code,
-// so they share no function or constant with it, and must stay that way.
-import addr { Endpoint }
+// What the RFCs say that a datagram's bytes and an IP address mean. Claims use these definitions to
+// judge the code, so they share no function or constant with it, and must stay that way.
+import addr { Addr, Endpoint }
 import crc
 
 pub spec fn word(bytes: [u8], at: Int) -> u16 { bytes.be16(at) else 0 }
@@ -150,4 +150,18 @@ pub spec fn response_origin(reply: [u8]) -> Endpoint? {
 
 pub spec fn other_address(reply: [u8]) -> Endpoint? {
   plain_address_in(try value_from(reply, 20, 0x802c))
+}
+
+// The ranges for documentation (RFC 5737 and RFC 3849) stand for public addresses.
+pub spec fn is_public(address: Addr) -> Bool {
+  address.scope() is :public or match address {
+    :v4(bits) =>
+      bits is 0xc000_0200..=0xc000_02ff | 0xc633_6400..=0xc633_64ff | 0xcb00_7100..=0xcb00_71ff
+    :v6(high, _) => 0x2001_0db8_0000_0000 <= high <= 0x2001_0db8_ffff_ffff
+  }
+}
+
+// One IPv4 address may stand for a whole network, and an IPv6 network shares its first 64 bits.
+pub spec fn are_one_network(a: Addr, b: Addr) -> Bool {
+  a == b or (a is :v6(first, _) and b is :v6(second, _) and first == second)
 }

@@ -1,8 +1,8 @@
 // What the lines of a saved file mean, as README.md and NOTES.md have it. Claims use these
 // definitions to judge the code, so they share no function with it, and must stay that way.
-import addr { Addr, Endpoint }
+import addr { Endpoint }
 import codec
-import /share/rfc
+import /share/rfc { are_one_network, is_public }
 import ./saved { Contact, Reply }
 
 spec fn content_of(line: [u8]) -> [u8] { line.cut('#').0 }
@@ -85,20 +85,6 @@ pub spec fn shows(datagram: [u8], seen_as: Endpoint) -> Bool {
   rfc.told_address(datagram) is some(told)
     and told.address.unmapped() == seen_as.address
     and told.port == seen_as.port
-}
-
-// The ranges for documentation (RFC 5737 and RFC 3849) stand for public addresses.
-spec fn is_public(address: Addr) -> Bool {
-  address.scope() is :public or match address {
-    :v4(bits) =>
-      bits is 0xc000_0200..=0xc000_02ff | 0xc633_6400..=0xc633_64ff | 0xcb00_7100..=0xcb00_71ff
-    :v6(high, _) => 0x2001_0db8_0000_0000 <= high <= 0x2001_0db8_ffff_ffff
-  }
-}
-
-// One IPv4 address may stand for a whole network, and an IPv6 network shares its first 64 bits.
-spec fn are_one_network(a: Addr, b: Addr) -> Bool {
-  a == b or (a is :v6(first, _) and b is :v6(second, _) and first == second)
 }
 
 // A server outside sees a request come from another network, and a public server sees it come from

@@ -3,7 +3,8 @@
 //     local 192.168.1.20:40000
 //     sent 198.51.100.1:3478 000100002112a442…
 //     received 198.51.100.1:3478 0101000c2112a442…
-import addr { Addr, Endpoint }
+import addr { Endpoint }
+import /share/addresses { is_internal, is_same_network }
 import /share/stun { Change, MessageType, TransactionId }
 import ./entry { BadLine, unmapped }
 import ./format
@@ -216,21 +217,4 @@ fn may_be_inside(server: Endpoint, seen_as: Endpoint, local: Endpoint?) -> Bool 
   // A private server may be beyond a router on a test bench, but only translation shows that.
   if is_internal(server.address) { return local is none or local == seen_as }
   is_internal(seen_as.address)
-}
-
-fn is_same_network(a: Addr, b: Addr) -> Bool {
-  match (a, b) {
-    (:v6(high, _), :v6(other_high, _)) => high == other_high
-    else => a == b
-  }
-}
-
-// The ranges for documentation aren't internal, since samples use them for public addresses.
-fn is_internal(address: Addr) -> Bool {
-  is_for_documentation = match address {
-    :v4(bits) => (bits >> 8) is 0xc0_0002 | 0xc6_3364 | 0xcb_0071  // RFC 5737
-    :v6(high, _) => (high >> 32) == 0x2001_0db8                    // RFC 3849
-  }
-
-  address.scope() is not :public and not is_for_documentation
 }
