@@ -8,7 +8,7 @@ limits src/main.stet
 limits src/explain/main.stet
   may read $1
 
-// A server names its second address, so src/probe/question.stet decides where datagrams may go.
+// A server names its second address, so src/probe/plan.stet decides where datagrams may go.
 limits src/probe/main.stet
   may connect to anything
   may listen on anything:0

@@ -270,6 +270,19 @@ pub fn encode_plain_address(endpoint: Endpoint) -> List<u8> {
   value
 }
 
+// Returns none if the family is unknown, or the value's size isn't right for it.
+pub fn decode_plain_address(value: [u8]) -> Endpoint? {
+  claim result == rfc.plain_address_in(value)
+
+  (family, port) = (try value.get(1), try value.be16(2))
+  if family == ipv4_family and value.size == 8 {
+    return Endpoint { address: :v4(value.load_be32(4)), port }
+  }
+
+  if family != ipv6_family or value.size != 20 { return none }
+  Endpoint { address: :v6(value.load_be64(4), value.load_be64(12)), port }
+}
+
 // Where a request wants its reply to come from (RFC 5780, section 7.2).
 pub data Change { other_address: Bool = false, other_port: Bool = false }
 

@@ -7,6 +7,7 @@ import error
 import io
 import net
 import /share/stun { TransactionId }
+import ./plan
 import ./question { Answer, Question }
 import ./record { Recorder }
 
@@ -49,12 +50,17 @@ fn ask(recorder: Recorder, asked: Question, give_up_at: MonotonicTime) -> Answer
   none
 }
 
-fn ask_all(recorder: Recorder, server: Endpoint) {
+fn ask_all(recorder: Recorder, server: Endpoint, other_port: u16) {
   give_up_at = Clock.monotonic() + max_time
-  match ask(recorder, Question { to: server }, give_up_at) {
+  answer = match ask(recorder, Question { to: server }, give_up_at) {
     none => fail error.other("no answer came from {server}")
     some(:error) => fail error.other("the request to {server} got an error")
-    some(:success) => {}
+    some(:success(datagram)) => datagram
+  }
+
+  second = plan.second_address(answer, server, recorder.local.address)
+  for next in plan.later_questions(server, second, other_port) {
+    _ = ask(recorder, next, give_up_at)
   }
 }
 
@@ -68,7 +74,8 @@ fn look_up(host: net.Host) -> (Addr, net.Host) {
 fn probe(options: Options) {
   (address, host) = look_up(options.host)
   recorder = Recorder.open(host, options.port)
-  ask_all(recorder, Endpoint { address, port: u16(options.port.number()) })
+  server = Endpoint { address, port: u16(options.port.number()) }
+  ask_all(recorder, server, u16(options.other_port.number()))
 }
 
 fn main() -> u8 {

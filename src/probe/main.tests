@@ -1,6 +1,8 @@
 // These tests run the real main on a simulated network and clock.
-import server/scenarios { run_command }
+import server/scenarios { run_command, start_command }
 import /share/samples { endpoint, hex }
+import /share/stun
+import /src/main as reflector
 import ./peers { Arrival, Outgoing }
 
 with scenarios
@@ -115,5 +117,97 @@ test "a bad option exits with 2" {
       )
     )
     expect result.exit_code == 2 and result.stdout == ""
+  })
+}
+
+test "the real server is asked all six questions, at the places that it names" {
+  settings: [Str] = ["--host", "127.0.0.1", "--other-host", "127.0.0.2"]
+  scenarios.run(main, autostart: false, other_programs: _ => reflector.main(), () => {
+    _ = start_command(settings.join(" "), program: "reflector")
+    scenarios.wait(1s)
+    Datagrams.local_address.answer_next(:ip(endpoint("127.0.0.9:1"), 0))
+    result = run_command("127.0.0.1 --other-port 9")
+    lines = result.stdout.lines().map(line => line.words().list())
+    expect result.exit_code == 0
+      and result.stderr == ""
+      and lines.size == 13
+      and lines[0][0] == "local"
+
+    both = "0003 0004 00000006"
+    for i, (to, attributes, from) in [
+      ("127.0.0.1:3478", "", "127.0.0.1:3478"),
+      ("127.0.0.1:3478", both, "127.0.0.2:3479"),
+      ("127.0.0.1:3478", "0003 0004 00000002", "127.0.0.1:3479"),
+      ("127.0.0.1:3479", "", "127.0.0.1:3479"),
+      ("127.0.0.2:3478", "", "127.0.0.2:3478"),
+      ("127.0.0.1:3478", "", "127.0.0.1:3478"),
+    ] {
+      (sent, received) = (lines[1 + 2 * i], lines[2 + 2 * i])
+      expect sent[..2] == ["sent", to] and hex(sent[2])[20..] == hex(attributes)
+      expect received[..2] == ["received", from]
+
+      bytes = hex(received[2])
+      reply = stun.parse(bytes)
+      expect stun.decode_address(try reply.value_of(:xor_mapped_address), reply.id)
+        == endpoint(lines[0][1])
+    }
+
+    expect Set.of(lines[1..].map(words => words[2][16..40])).size == 6
+  })
+}
+
+const four_places: [Str; 4] = [
+  "198.51.100.1:3478", "198.51.100.1:3479", "198.51.100.2:3478", "198.51.100.2:3479",
+]
+
+// A success whose only attribute is this OTHER-ADDRESS.
+fn naming(other: Str, request: Arrival) -> Outgoing {
+  attribute = stun.attribute(0x802c, stun.encode_plain_address(endpoint(other)))
+  Outgoing {
+    from: request.at,
+    bytes: stun.encode(:binding_success, request.id(), attribute, false),
+  }
+}
+
+test "without a second address that's believed, there are four questions" {
+  scene(() => {
+    other = each("", "192.168.1.1:53", "198.51.100.1:5000", "224.0.0.1:3479")
+    run = peers.run("198.51.100.1", four_places, request => [
+      if other == "" { bare("0101", request) } else { naming(other, request) },
+    ])
+    expect run.exit_code == 0
+    expect run.arrivals.map(each => "{each.at}")
+      == [3478, 3478, 3479, 3478].map(port => "198.51.100.1:{port}")
+    expect run.arrivals.map(each => copy each.bytes[20..])
+      == [[], hex("0003 0004 00000002"), [], []]
+  })
+}
+
+test "the ports come from the options, and an error only ends its own question after the first" {
+  scene(() => {
+    var is_first = true
+    places: [Str; 2] = ["[2001:db8::1]:5000", "[2001:db8::1]:9"]
+    run = peers.run("2001:db8::1 --port 5000 --other-port 9", places, request => [
+      bare(if replace(edit is_first, false) { "0101" } else { "0111" }, request),
+    ])
+    expect run.exit_code == 0
+    expect run.arrivals.map(each => each.at.port) == [5000, 5000, 9, 5000]
+  })
+}
+
+test "at the worst there are 18 datagrams, and a late answer is recorded but not used" {
+  scene(() => {
+    var count = 0
+    run = peers.run("198.51.100.1", four_places, request => {
+      count += 1
+      match count {
+        2 => [Outgoing { ..naming("198.51.100.66:66", request), delay: 5s }]
+        3 => [Outgoing { ..naming("198.51.100.2:3479", request), delay: 900ms }]
+        else => []
+      }
+    })
+
+    expect run.exit_code == 0 and run.arrivals.size == 18 and 17.9s <= run.duration <= 18s
+    expect run.lines.count(line => line.starts_with("received")) == 2
   })
 }

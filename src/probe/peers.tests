@@ -6,9 +6,12 @@ import sim
 import tasks
 import server/scenarios { start_command }
 import /share/samples { endpoint, listen_at }
+import /share/stun
 
 // A request that has reached one of the peers.
 pub data Arrival { at: Endpoint, sender: Endpoint, bytes: List<u8> }
+
+pub fn Arrival.id(self) -> stun.TransactionId { stun.parse(@bytes).id }
 
 // A datagram that a peer sends to the device, this long after the request that caused it.
 pub data Outgoing { from: Endpoint, bytes: List<u8>, delay: Duration = 0s }

@@ -23,16 +23,17 @@ pub fn request(change: Change, id: TransactionId) -> List<u8> {
   stun.encode(:binding_request, id, attribute, false)
 }
 
-pub type Answer = success | error
+pub type Answer = success(datagram: List<u8>) | error
 
 // Returns none unless the datagram is an intact success or error with this identifier.
 pub fn read_answer(datagram: [u8], id: TransactionId) -> Answer? {
   spec is_ours = rfc.is_intact(datagram) and datagram[8..20] == id[..]
-  claim (result is some(:success)) == (is_ours and rfc.word(datagram, 0) == 0x0101)
+  claim (result is some(:success(_))) == (is_ours and rfc.word(datagram, 0) == 0x0101)
   claim (result is some(:error)) == (is_ours and rfc.word(datagram, 0) == 0x0111)
+  claim if result is some(:success(bytes)) { bytes == datagram }
 
   message = stun.parse(datagram) catch _ { return none }
   if message.id != id { return none }
   if message.type_number == MessageType.binding_error.number { return :error }
-  if message.type_number == MessageType.binding_success.number { :success } else { none }
+  if message.type_number == MessageType.binding_success.number { :success(datagram) } else { none }
 }

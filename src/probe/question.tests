@@ -8,7 +8,8 @@ test "a request only has a CHANGE-REQUEST if it asks for a change" {
 }
 
 test "an intact success or error with the identifier is an answer" {
-  expect read_answer(each(rfc_reply(), message("0101")), sample_id) is some(:success)
+  success = each(rfc_reply(), message("0101"))
+  expect read_answer(success, sample_id) == Answer.success(success)
   expect read_answer(message("0111"), sample_id) is some(:error)
 }
 

@@ -15,7 +15,7 @@ const max_datagram_size = 65_535
 const nobody = Endpoint { address: :v6(0, 0), port: 0 }
 
 // `zone` is the number of the network interface, if the socket's address is link-local.
-pub type Recorder { socket: net.Socket, zone: u32 }
+pub type Recorder { socket: net.Socket, pub readonly local: Endpoint, zone: u32 }
 
 fn host_of(address: Addr, zone: u32) -> net.Host {
   needs_zone = zone != 0 and address.scope() is :link_local
@@ -29,8 +29,9 @@ pub fn Recorder.open(server: net.Host, port: net.Port) -> Recorder {
   :ok(route) = Udp.connect(server, port) else fail error.other("there's no route to {server}")
   (chosen, zone) = address_of(route)
   socket = net.listen_udp(host_of(chosen.address, zone), 0)
-  io.write_stdout("local {address_of(socket).0}\n")
-  Recorder { socket, zone }
+  (local, _) = address_of(socket)
+  io.write_stdout("local {local}\n")
+  Recorder { socket, local, zone }
 }
 
 fn address_of(socket: net.Socket) -> (Endpoint, u32) {

@@ -1,0 +1,67 @@
+// Decides where the questions after the first go. A server has a say in that, so it's checked here.
+import addr { Addr, Endpoint }
+import /share/addresses { is_internal, is_same_family, is_same_network, is_unicast }
+import /share/rfc
+import /share/stun { Change }
+import ./question { Question }
+
+// The rule in NOTES.md. `own` is the device's address.
+pub spec fn may_believe(other: Endpoint, server: Endpoint, own: Addr) -> Bool {
+  (named, asked) = (other.address, server.address)
+  is_of_family = match named {
+    :v4(_) => asked is :v4(_)
+    :v6(high, low) => asked is :v6(_, _) and not (high == 0 and (low >> 32) == 0xffff)
+  }
+
+  is_of_family
+    and named != asked
+    and other.port != server.port
+    and other.port > 0
+    and named.scope() is :public | :private | :link_local | :loopback | :special
+    and rfc.is_public(named) == rfc.is_public(asked)
+    and not is_aimed_home(named, asked, own)
+}
+
+// Whether a public server that's elsewhere names an address on the device's own network.
+spec fn is_aimed_home(named: Addr, asked: Addr, own: Addr) -> Bool {
+  rfc.is_public(asked)
+    and not rfc.are_one_network(asked, own)
+    and (rfc.are_one_network(named, own) or not rfc.is_public(named))
+}
+
+// Returns the OTHER-ADDRESS of the server's first answer, if it has one that can be believed.
+pub fn second_address(answer: [u8], server: Endpoint, own: Addr) -> Endpoint? {
+  claim every other: Endpoint {
+    (result == other)
+      == (rfc.is_intact(answer)
+        and rfc.other_address(answer) == other
+        and may_believe(other, server, own))
+  }
+
+  message = stun.parse(answer) catch _ { return none }
+  other = try stun.decode_plain_address(try message.value_of(:other_address))
+  (named, asked) = (other.address, server.address)
+
+  // An IPv4-mapped address could pass for IPv6, or for another host than the server.
+  if not is_same_family(named, asked) or named != named.unmapped() { return none }
+  if named == asked or other.port == server.port { return none }
+  if not is_unicast(named) or other.port == 0 { return none }
+  if is_internal(named) != is_internal(asked) { return none }
+
+  // The device's own network may have public addresses too, as it usually does in IPv6.
+  is_far_away = not is_internal(asked) and not is_same_network(asked, own)
+  if is_far_away and is_same_network(named, own) { none } else { other }
+}
+
+// The replies from elsewhere are asked for first, since contacting a place opens the router to it.
+// The server is asked again last, to show that the router hadn't just forgotten its first mapping.
+pub fn later_questions(server: Endpoint, second: Endpoint?, other_port: u16) -> List<Question> {
+  from_both = Question { to: server, change: Change { other_address: true, other_port: true } }
+  from_other_port = Question { to: server, change: Change { other_port: true } }
+  at_second_port = Question { to: Endpoint { ..server, port: second?.port else other_port } }
+  again = Question { to: server }
+
+  other = second else return [from_other_port, at_second_port, again]
+  at_second_address = Question { to: Endpoint { ..server, address: other.address } }
+  [from_both, from_other_port, at_second_port, at_second_address, again]
+}
