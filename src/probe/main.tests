@@ -211,3 +211,41 @@ test "at the worst there are 18 datagrams, and a late answer is recorded but not
     expect run.lines.count(line => line.starts_with("received")) == 2
   })
 }
+
+// What a peer sends when a request arrives. A number picks one of the places.
+type Reaction = success(names: u8) | error | earlier_success(u8) | junk(List<u8>)
+
+data Move { reaction: Reaction, from: u8, tenths_of_a_second: u8 }
+
+test "whatever arrives, the record is exact, and a public server aims nothing at a private address" (
+  moves: List<List<Move>>,
+) {
+  scene(() => {
+    var places: List<Str> = copy four_places[..]
+    places.extend(["192.168.1.1:53", "127.0.0.1:53"])
+    var requests = List<Arrival>()
+    run = peers.run("198.51.100.1", places, request => {
+      requests.push(request)
+      (moves.get(requests.size - 1) else []).map(move => {
+        bytes = match move.reaction {
+          :success(n) => naming(places[n % 6], request).bytes
+          :error => bare("0111", request).bytes
+          :earlier_success(n) => naming(places[3], requests[Int(n) % requests.size]).bytes
+          :junk(junk) => junk
+        }
+
+        Outgoing {
+          from: endpoint(places[move.from % 6]),
+          bytes,
+          delay: 100ms * (move.tenths_of_a_second % 32),
+        }
+      })
+    })
+
+    expect run.arrivals.all(each => four_places[..3].has("{each.at}"))
+
+    // It goes on to the last question, unless it stops at the first.
+    questions = Set.of(run.arrivals.map(each => each.id())).size
+    expect (run.exit_code, questions) is (1, 1) | (0, 4 | 6)
+  })
+}

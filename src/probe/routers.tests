@@ -1,0 +1,82 @@
+// Runs `probe | explain` behind each kind of translating router, with the server's real replies.
+import addr { Endpoint }
+import server/scenarios { run_command }
+import /share/samples { endpoint }
+import /src/binding { Places }
+import /src/explain/main as explain
+import ./main as probe
+import ./peers { Arrival, Outgoing }
+
+with scenarios
+
+table Kind | title: Str {
+  cone     | "endpoint-independent"
+  per_host | "address-dependent"
+  per_port | "address-and-port-dependent"
+}
+
+fn Kind.is_same(self, a: Endpoint, b: Endpoint) -> Bool {
+  match self {
+    :cone => true
+    :per_host => a.address == b.address
+    :per_port => a == b
+  }
+}
+
+const places: [Str; 4] = [
+  "198.51.100.1:3478", "198.51.100.1:3479", "198.51.100.2:3478", "198.51.100.2:3479",
+]
+
+// For each of its public ports, a router keeps the places that it has sent to from there.
+type Router { maps_by: Kind, filters_by: Kind, mappings: List<List<Endpoint>> = [] }
+
+// Takes a request out to the server, and returns the reply if that's let in.
+fn Router.exchange(edit self, request: Arrival) -> List<Outgoing> {
+  asked = request.at
+  found = @mappings.find_where(contacted => @maps_by.is_same(contacted[0], asked))
+  if found is none { @mappings.push([]) }
+  mapping = found else (@mappings.size - 1)
+  @mappings[mapping].push(asked)
+
+  other = places.map(endpoint)
+      .first_where(each => each.address != asked.address and each.port != asked.port)
+    else panic("it has four")
+  seen_as = endpoint("203.0.113.7:{50_000 + mapping}")
+  reply = binding.respond(request.bytes, seen_as, Places { asked, other }) else panic("no reply")
+  from = Endpoint {
+    address: if reply.change.other_address { other.address } else { asked.address },
+    port: if reply.change.other_port { other.port } else { asked.port },
+  }
+
+  is_let_in = @mappings[mapping].any(contacted => @filters_by.is_same(contacted, from))
+  if is_let_in { [Outgoing { from, bytes: reply.bytes }] } else { [] }
+}
+
+table filtering(kind: Kind) -> (Str, Str, Str, Str?) {
+  :cone     => ("endpoint-independent", "no", "no", none)
+  :per_host => ("undetermined", "no", "undetermined", "1 request")
+  :per_port => ("undetermined", "undetermined", "undetermined", "2 requests")
+}
+
+test "the mapping of all nine kinds of router is named, and as much of filtering as can be" {
+  scenarios.run(probe.main, autostart: false, other_programs: _ => explain.main(), () => {
+    var router = Router { maps_by: each(Kind.all), filters_by: each(Kind.all) }
+    run = peers.run("198.51.100.1", places, request => router.exchange(request))
+    explained = run_command("", input: run.lines.join("\n"), program: "explain")
+    report = explained.stdout
+    expect run.exit_code == 0 and explained.exit_code == 0 and not report.contains("Ignored")
+    expect report.contains("Translation: yes\n")
+    expect report.contains(
+      "Mapping (the public address that a server sees): {router.maps_by.title}\n"
+    )
+
+    (verdict, by_port, by_address, unanswered) = filtering(router.filters_by)
+    expect report.contains("""
+      Filtering (whose datagrams are let in): {verdict}
+        Depends on the sender's port: {by_port}
+        Depends on the sender's IP address: {by_address}
+      """)
+    silence = report.lines().first_where(line => line.ends_with("got none."))
+    expect silence?.trim().cut_text(" for ").0 == unanswered
+  })
+}
