@@ -61,7 +61,7 @@
 - A datagram that the system refuses to send counts as a try, and isn't in the record. One from a
   sender with no address is recorded as from [::]:0.
 - Each line is printed as it happens, so a flood takes no memory. A slow reader holds `probe` up,
-  and it then stops waiting for answers 19 seconds after it began. It can't end before its record
+  and it then stops waiting for answers 18.5 seconds after it began. It can't end before its record
   has been taken, so a reader that stops reading can keep it past the 20 seconds.
 - It also exits with 1 if it has no route to the server, its socket fails, or it can't print.
 

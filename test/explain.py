@@ -1,15 +1,14 @@
 #!/usr/bin/env python3
-"""Explains the built server's real replies, and then a very long file."""
+"""Explains what the built probe gets from the built server, and then a very long file."""
 import os
 import socket
 import struct
 import subprocess
-import sys
 from pathlib import Path
 
 PORTS = [str(int(os.environ["PORT"]) + i) for i in range(2)]
 EXPLAIN = os.path.join(os.environ["BIN"], "explain")
-CALLER = Path(__file__).resolve().parent.parent / "examples" / "save_replies.py"
+PROBE = os.path.join(os.environ["BIN"], "probe")
 
 
 def explain(text):
@@ -18,11 +17,12 @@ def explain(text):
 
 
 def save_real_replies():
-    arguments = ["--host", "127.0.0.1", "--port", PORTS[0], "--other-port", PORTS[1]]
+    ports = ["--port", PORTS[0], "--other-port", PORTS[1]]
+    arguments = ["--host", "127.0.0.1", *ports]
     with subprocess.Popen([os.environ["PROGRAM"], *arguments], stdout=subprocess.PIPE) as server:
         try:
             assert server.stdout.readline().startswith(b"listening")
-            return subprocess.check_output([sys.executable, CALLER, "127.0.0.1", *PORTS], text=True)
+            return subprocess.check_output([PROBE, "127.0.0.1", *ports], text=True)
         finally:
             server.terminate()
 

@@ -15,7 +15,7 @@ const tries = 3
 const wait_per_try = 1s
 
 // Six questions take at most 18 seconds. This only cuts in if printing has held them up.
-const max_time = 19s
+const max_time = 18.5s
 
 // Asks a STUN server about this device's router, and prints what's sent and received for `explain`.
 data Options {

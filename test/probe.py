@@ -1,0 +1,121 @@
+#!/usr/bin/env python3
+"""Tries the built probe on real sockets: with the built server, with silence, and in a flood."""
+import os
+import socket
+import struct
+import subprocess
+import threading
+import time
+
+PORTS = (int(os.environ["PORT"]), int(os.environ["PORT"]) + 1)
+PROBE = [os.path.join(os.environ["BIN"], "probe"), "--port", str(PORTS[0]), "--other-port", "9"]
+
+
+def address(text):
+    host, _, port = text.rpartition(":")
+    return host.strip("[]"), int(port)
+
+
+def bound(host, port=0):
+    sock = socket.socket(socket.AF_INET6 if ":" in host else socket.AF_INET, socket.SOCK_DGRAM)
+    sock.bind((host, port))
+    sock.settimeout(10)
+    return sock
+
+
+def start(host):
+    """Returns the process, and the address on its `local` line."""
+    process = subprocess.Popen([*PROBE, host], stdout=subprocess.PIPE, stderr=subprocess.PIPE)
+    word, local = process.stdout.readline().decode().split()
+    assert word == "local"
+    return process, address(local)
+
+
+def check_real_server():
+    hosts = ["--host", "127.0.0.1", "--other-host", "127.0.0.2"]
+    ports = ["--port", str(PORTS[0]), "--other-port", str(PORTS[1])]
+    with subprocess.Popen([os.environ["PROGRAM"], *hosts, *ports], stdout=subprocess.PIPE) as server:
+        try:
+            assert server.stdout.readline().startswith(b"listening")
+            record = subprocess.check_output([*PROBE, "127.0.0.1"], text=True, timeout=30)
+
+            # A record that can't be written isn't a success.
+            with open("/dev/full", "w") as full:
+                ended = subprocess.run([*PROBE, "127.0.0.1"], stdout=full, stderr=subprocess.PIPE)
+            assert ended.returncode == 1 and ended.stderr.startswith(b"probe: "), ended
+        finally:
+            server.terminate()
+
+    local, *lines = [line.split() for line in record.splitlines()]
+    a, b, c, d = (f"127.0.0.{host}:{port}" for host in (1, 2) for port in PORTS)
+    assert [line[:2] for line in lines[0::2]] == [["sent", to] for to in (a, a, a, b, c, a)]
+    assert [line[:2] for line in lines[1::2]] == [["received", by] for by in (a, d, b, b, c, a)]
+    for _, _, reply in lines[1::2]:
+        port, host = struct.unpack_from(">HI", bytes.fromhex(reply), 26)
+        shown = socket.inet_ntoa(struct.pack(">I", host ^ 0x2112A442)), port ^ 0x2112
+        assert local[0] == "local" and shown == address(local[1])
+
+
+def check_silence(host, largest):
+    """Nothing listens, so the system is told that each request can't be delivered."""
+    began = time.monotonic()
+    process, local = start(host)
+    stranger, payloads = bound(host), [b"abc", b"", os.urandom(largest)]
+    for payload in payloads:
+        stranger.sendto(payload, local)
+    lines = [line.split(" ") for line in process.stdout.read().decode().splitlines()]
+    assert process.wait() == 1 and b"no answer" in process.stderr.read()
+    assert 3 <= time.monotonic() - began < 6
+
+    sent = [line for line in lines if line[0] == "sent"]
+    assert sent == [sent[0]] * 3 and address(sent[0][1]) == (host, PORTS[0])
+    others = [(word, address(by), bytes.fromhex(data)) for word, by, data in lines if word != "sent"]
+    assert others == [("received", stranger.getsockname()[:2], each) for each in payloads]
+
+
+def check_flood():
+    """The first answer comes at the last try, and then the largest datagrams outrun the reader."""
+    server = bound("127.0.0.1", PORTS[0])
+    process, local = start("127.0.0.1")
+    began = time.monotonic()
+    for _ in range(3):
+        request, sender = server.recvfrom(100)
+        assert sender == local
+    time.sleep(0.5)
+    other = struct.pack(">HHHH", 0x802C, 8, 1, PORTS[1]) + socket.inet_aton("127.0.0.2")
+    server.sendto(b"\1\1\0\x0c" + request[4:20] + other, local)
+
+    ended = []
+
+    def flood():
+        while process.poll() is None and time.monotonic() < began + 30:
+            server.sendto(bytes(65507), local)
+            time.sleep(0.001)
+        ended.append(time.monotonic())
+
+    thread = threading.Thread(target=flood)
+    thread.start()
+    sent = 0
+    for line in process.stdout:
+        sent += line.startswith(b"sent ")
+        if len(line) > 100_000:
+            assert line.split()[2] == b"00" * 65507
+            time.sleep(0.24)
+    thread.join()
+    assert (process.wait(), sent) == (0, 18) and ended[0] - began < 20, (sent, ended[0] - began)
+
+
+def has_ipv6():
+    try:
+        return bool(bound("::1"))
+    except OSError:
+        return False
+
+
+check_real_server()
+check_silence("127.0.0.1", 65507)
+if has_ipv6():
+    check_silence("::1", 65527)
+else:
+    print("this machine has no IPv6, so that wasn't tried")
+check_flood()
