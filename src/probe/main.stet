@@ -6,10 +6,27 @@ import cli
 import error
 import io
 import net
+import /share/rfc
 import /share/stun { TransactionId }
 import ./plan
 import ./question { Answer, Question }
 import ./record { Recorder }
+
+// Nothing is sent, received or printed behind the record's back.
+claim never uses Udp.send except [Recorder.send]
+claim never uses Udp.receive except [Recorder.receive]
+claim never uses Udp.write
+claim never uses Udp.reply
+
+claim never uses Stdout except [
+  Recorder.open,
+  Recorder.send,
+  Recorder.receive,
+  cli.read,
+  cli.report,
+]
+
+claim never uses Recorder.send except [ask_all]
 
 const tries = 3
 const wait_per_try = 1s
@@ -30,7 +47,7 @@ Options is cli.Cli { host as "HOST" }
 
 fn ask(recorder: Recorder, asked: Question, give_up_at: MonotonicTime) -> Answer? {
   // Each try is the same request, with an identifier that was drawn for this question.
-  claim Recorder.send.calls.size <= 3
+  claim Recorder.send.calls.size <= 3 and Udp.send.calls.size <= 3
   claim before Recorder.send(_, to, datagram) {
     to == asked.to
       and any Random.bytes(_) returned id { question.asks_for(datagram, asked.change, id) }
@@ -51,6 +68,21 @@ fn ask(recorder: Recorder, asked: Question, give_up_at: MonotonicTime) -> Answer
 }
 
 fn ask_all(recorder: Recorder, server: Endpoint, other_port: u16) {
+  claim Udp.send.calls.size <= 18
+
+  // Only the first answer has a say in where datagrams go.
+  claim before Recorder.send(_, to, _) {
+    to == server
+      or (ask.calls.first() is some(first)
+        and first.result is some(some(:success(answer)))
+        and plan.is_alternate(to, server, answer, recorder.local.address, other_port))
+  }
+
+  // Whatever it says, a public server can't aim one at an address that isn't public.
+  claim before Recorder.send(_, to, _) {
+    if rfc.is_public(server.address) { rfc.is_public(to.address) }
+  }
+
   give_up_at = Clock.monotonic() + max_time
   answer = match ask(recorder, Question { to: server }, give_up_at) {
     none => fail error.other("no answer came from {server}")
@@ -59,7 +91,9 @@ fn ask_all(recorder: Recorder, server: Endpoint, other_port: u16) {
   }
 
   second = plan.second_address(answer, server, recorder.local.address)
-  for next in plan.later_questions(server, second, other_port) {
+  for done, next in plan.later_questions(server, second, other_port) {
+    invariant Udp.send.calls.size <= 3 + 3 * done
+
     _ = ask(recorder, next, give_up_at)
   }
 }
@@ -79,6 +113,8 @@ fn probe(options: Options) {
 }
 
 fn main() -> u8 {
+  claim Udp.send.calls.size <= 18
+
   options = cli.read<Options>("probe") catch e { return cli.report(e) }
   probe(options) catch e { return io.report(1, "probe: {e}") }
 

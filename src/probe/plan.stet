@@ -24,9 +24,23 @@ pub spec fn may_believe(other: Endpoint, server: Endpoint, own: Addr) -> Bool {
 
 // Whether a public server that's elsewhere names an address on the device's own network.
 spec fn is_aimed_home(named: Addr, asked: Addr, own: Addr) -> Bool {
-  rfc.is_public(asked)
-    and not rfc.are_one_network(asked, own)
-    and (rfc.are_one_network(named, own) or not rfc.is_public(named))
+  rfc.is_public(asked) and not rfc.are_one_network(asked, own) and rfc.are_one_network(named, own)
+}
+
+// Whether `to` is the server's second port or its second IP address, given its first answer.
+pub spec fn is_alternate(
+  to: Endpoint,
+  server: Endpoint,
+  answer: [u8],
+  own: Addr,
+  other_port: u16,
+) -> Bool {
+  if rfc.other_address(answer) is some(other) and may_believe(other, server, own) {
+    (to.address == server.address and to.port == other.port)
+      or (to.address == other.address and to.port == server.port)
+  } else {
+    to.address == server.address and to.port == other_port
+  }
 }
 
 // Returns the OTHER-ADDRESS of the server's first answer, if it has one that can be believed.
