@@ -1,5 +1,5 @@
 #!/usr/bin/env python3
-"""Sends the built server datagrams from senders that no socket could have, over loopback."""
+"""Sends the built server and probe datagrams from senders that no socket could have, over loopback."""
 import os
 import socket
 import struct
@@ -49,3 +49,12 @@ with subprocess.Popen([os.environ["PROGRAM"], *arguments], stdout=subprocess.PIP
         assert server.wait(10) == 0
     finally:
         server.kill()
+
+# The probe records a datagram that has no sender's address, in a form that `explain` takes.
+probe, explain = (os.path.join(os.environ["BIN"], name) for name in ("probe", "explain"))
+with subprocess.Popen([probe, "::1", "--port", str(PORTS[0])], stdout=subprocess.PIPE) as asking:
+    record = asking.stdout.readline()
+    raw.sendto(forge(("::", 0), int(record.rpartition(b":")[2]), b"abc"), ("::1", 0))
+    record += asking.stdout.read()
+assert asking.returncode == 1 and b"\nreceived [::]:0 616263\n" in record, record
+assert b"Ignored line" in subprocess.check_output([explain], input=record, timeout=50)

@@ -115,6 +115,9 @@ fn probe(options: Options) {
 fn main() -> u8 {
   claim Udp.send.calls.size <= 18
 
+  // A record that lacks a line never passes for a whole one.
+  claim if result == 0 { io.write_stdout never failed _ }
+
   options = cli.read<Options>("probe") catch e { return cli.report(e) }
   probe(options) catch e { return io.report(1, "probe: {e}") }
 

@@ -82,6 +82,18 @@ test "a name stands for its first address" {
   })
 }
 
+// The simulated network has no interfaces, so this looks at what it's asked to do.
+test "a link-local address keeps its network interface" {
+  scene(() => {
+    Datagrams.local_address.answer_next(:ip(endpoint("[fe80::9]:1"), 2))
+    result = run_command("fe80::1%2")
+    expect result.stdout.contains("\nsent [fe80::1]:3478 ")
+    expect Udp.connect.calls.map(call => "{call.args.host}") == ["fe80::1%2"]
+    expect Udp.listen.calls.map(call => "{call.args.host}") == ["fe80::9%2"]
+    expect Udp.send.calls.map(call => "{call.args.to}") == List.filled(3, "fe80::1%2")
+  })
+}
+
 test "a name that can't be looked up exits with 1" {
   scene(() => {
     Dns.lookup.answer_next(each(:missing, :refused, :timed_out, :ok([])))

@@ -51,6 +51,7 @@ pub fn Recorder.send(self, to: Endpoint, datagram: [u8]) {
       and bytes == datagram
   }
 
+  claim if succeeds { io.write_stdout never failed _ }
   claim io.write_stdout.calls.size == if Udp.send returned :sent { 1 } else { 0 }
   claim before io.write_stdout(line) { line == "sent {to} {codec.hex(datagram)}\n" }
 
@@ -69,6 +70,7 @@ pub fn Recorder.receive(self, deadline: MonotonicTime) -> List<u8>? {
     identical(socket, @socket) and into.is_empty() and limit >= 65_535
   }
 
+  claim if succeeds { io.write_stdout never failed _ }
   claim io.write_stdout.calls.size == if Udp.receive returned :ok(_, _) { 1 } else { 0 }
   claim before io.write_stdout(line) {
     last Udp.receive(_, into, _) returned :ok(_, sender)
