@@ -1,22 +1,32 @@
 # Public Address Reflector
 
 A STUN server (RFC 8489) that tells each caller the address and port that its request came from. It
-listens on two UDP ports, and replies from the other one if the request has a CHANGE-REQUEST for
-that (RFC 5780). A second command, `explain`, reads saved replies and says how the caller's router
-behaves.
+listens on two UDP ports of one or two IP addresses, and replies from the other port or address if
+the request has a CHANGE-REQUEST for that (RFC 5780). Two commands go with it: `probe` asks a server
+questions and saves the replies, and `explain` reads them and says how the caller's router behaves.
 
 ## Running it
-    stet release                # builds out/main, the server, and out/explain
-    out/main --host 0.0.0.0     # --port is 3478 and --other-port is 3479, unless you set them
+    stet release                # builds out/main, the server, and out/probe and out/explain
 
-`--host ::` serves IPv6 too. SIGTERM or Ctrl-C stops it. From a device behind a router, save some
-replies and have them explained:
+On a machine that has two public IP addresses, start the server:
 
-    examples/save_replies.py 127.0.0.1 3478 3479 > /tmp/replies.txt
-    out/explain /tmp/replies.txt
+    out/main --host 198.51.100.1 --other-host 198.51.100.2
 
-Put the server's address in place of 127.0.0.1, where there's no router and so every answer is
-undetermined. Here's a sample that has one:
+Then, from a device behind a router:
+
+    out/probe 198.51.100.1 | out/explain
+
+**Callers have to reach both of the server's addresses directly.** Each reply names them just as the
+options do, so neither can be behind address translation, a forwarded port or a load balancer, as a
+cloud machine's public address often is. Open both UDP ports at both addresses. The two have to be
+different IP addresses of one family, and neither a wildcard nor multicast.
+
+`--port` is 3478 and `--other-port` is 3479, unless you set them. Without `--other-host`, `--host`
+may be 0.0.0.0, or :: to serve IPv6 too. SIGTERM or Ctrl-C stops the server. It exits with 1 if it
+can't listen at all its places, and with 2 for a bad option.
+
+You can try it on one machine with 127.0.0.1 and 127.0.0.2, where there's no router and so every
+answer is undetermined. Here's a sample that has a router, and a server with one address:
 
     $ out/explain examples/replies.txt
     Public address: 203.0.113.7:62001
@@ -33,11 +43,30 @@ undetermined. Here's a sample that has one:
       It isn't address-and-port-dependent: 198.51.100.1:3479 was let in before it was contacted (line 6).
       To learn more, ask a server that can reply from a second IP address.
 
-One server can settle the questions about ports. To show that the server's IP address makes no
-difference to mapping, ask two servers from the same socket. For filtering, that takes a server
-that can reply from a second address, which this one can't. Silence never settles anything, since a
-reply that the router stopped looks like one that was lost. Give each question a new transaction
-identifier, since a reply to one that's reused could be a late copy of the first.
+A server with one address can settle the questions about ports, and those about IP addresses take a
+second. Silence never settles anything, since a reply that the router stopped looks like one that
+was lost. So of the three kinds of filtering, only the endpoint-independent one is ever named.
+
+## Asking the questions
+    probe HOST [--port PORT] [--other-port PORT]
+
+HOST is an IP address, or a name whose first address is used. The ports have the server's defaults,
+have to differ, and can't be 0. From one socket, `probe` asks:
+1. The server, plainly.
+2. The server, for a reply from its other address and port.
+3. The server, for a reply from its other port.
+4. The server's IP address at the second port, plainly.
+5. The second IP address at the first port, plainly.
+6. The server, plainly again.
+
+The second address and port come from OTHER-ADDRESS in the first answer. If there's none that
+NOTES.md's rules believe, `probe` skips questions 2 and 5 and uses `--other-port`. Those rules keep
+a public server from aiming it at a private address, or at the device's own IPv6 network. It can
+still name any other public address, such as the router's, or one on another of the home's networks.
+
+`probe` prints the file below, with every datagram, even a late one, a damaged one or a stranger's.
+It takes 18 seconds at the worst, if its output is read promptly. It exits with 1, and says why, if
+question 1 gets no success or it can't look up the name, and with 2 for a bad option.
 
 ## Saved replies
 A file is the record of one socket, in order, with each datagram in hex. `#` begins a comment.
@@ -45,6 +74,9 @@ A file is the record of one socket, in order, with each datagram in hex. `#` beg
     local ADDRESS:PORT           the device's own address, which is optional
     sent ADDRESS:PORT HEX        a datagram, and where it went
     received ADDRESS:PORT HEX    a datagram, and where it came from
+
+If you make one yourself, give each question a new transaction identifier, since a reply to one
+that's reused could be a late copy of the first.
 
 `explain` reads standard input if it's given no file. It exits with 0 even if the answers are
 undetermined, with 1 if it can't read the file or refuses one of its lines, and with 2 for a bad
@@ -69,19 +101,33 @@ own file. The rules have limits:
 - It answers just the intact binding requests. A checksum, if there is one, has to be right.
 - The transaction identifier comes back unchanged.
 - The reply's address decodes to exactly the source, unless the request has an unknown required
-  attribute or asks for another IP address, which get error 420, or else has a CHANGE-REQUEST of the
-  wrong size, which gets error 400.
-- An error names every unknown required attribute, and CHANGE-REQUEST if that asks for another IP
-  address. It names nothing else.
+  attribute or asks for a second IP address that the server doesn't have, which get error 420, or
+  else has a CHANGE-REQUEST of the wrong size, which gets error 400.
+- An error names every unknown required attribute, and CHANGE-REQUEST if that asks for a second IP
+  address that the server doesn't have. It names nothing else.
+- With two addresses, a success has RESPONSE-ORIGIN and OTHER-ADDRESS. No other reply has either.
 - The reply is itself intact: its attributes are whole, and it has a right checksum just when the
   request had one. It isn't a request, so two servers can't be made to answer each other.
-- The reply is at most 40 bytes larger than the request.
+- The reply is at most 40 bytes larger than the request, or 72 if it's a success over IPv6 from a
+  server with two addresses.
 
-**Sending it.** The two sockets are at the ports that the options name. Each intact request that
-one receives is answered once, to its sender, if that has an address. Nothing else is sent. The
-reply leaves by the other socket exactly when a successful request asks for that. No datagram or
-sender crashes the server, and a socket's loop only returns if the system fails or cancels a receive.
-The proof stops at the calls to the system, which may still lose a reply.
+**Sending it.** The sockets are at the hosts and ports that the options name. Each intact request
+that one receives is answered once, to its sender, if that has an address. Nothing else is sent. The
+reply leaves by a socket at the other port, or at the other host, exactly when a successful request
+asks for that. RESPONSE-ORIGIN is where that socket was opened, and OTHER-ADDRESS is the host and
+the port that weren't asked. No datagram or sender crashes the server, and a socket's loop only
+returns if the system fails or cancels a receive. The proof stops at the calls to the system, which
+may still lose a reply.
+
+**Asking.** Whatever arrives, `probe` sends at most 18 datagrams, and at most three for a question.
+- Each is an intact binding request for just its question's change, with an identifier that was
+  drawn for that question.
+- Each goes to the server, or to the second port or address that the first answer and NOTES.md's
+  rules give. An OTHER-ADDRESS is believed exactly when those rules allow it. If the server's address
+  is public, so is every address that's sent to.
+- A datagram counts as an answer just if it's an intact success or error with that identifier.
+- Each datagram that the system takes or hands over is printed once, with its address and all its
+  bytes, before the next is sent or received. If that fails, the exit code isn't 0.
 
 **Reading saved replies.** `explain` takes every line of its input, in order, and accepts just the
 files that have the form above and in NOTES.md, and whose usable replies NOTES.md's rules put on one
@@ -114,11 +160,18 @@ reading, classifying and printing of IP addresses. That the definitions in share
 src/explain/format.stet match the RFCs and these pages is for a reader to check.
 
 ## What's only tested
-- Starting both sockets' loops, stopping, and what the system does with a datagram, such as sending
-  it from the IP address that was asked. These run on a simulated network and on real sockets, with
-  the largest requests, callers that vanish, forged senders, and a flood.
-- That an error lists its attributes once each and in order, its wording, and that padding is zeros.
-  The format is also tried against the samples of RFC 5769 and a client in Python.
+- Which pairs of hosts are refused, starting every socket's loop, stopping, and what the system does
+  with a datagram, such as sending it from the right IP address. These run on a simulated network
+  and on real sockets, with the largest requests, callers that vanish, forged senders, and a flood.
+  Two IPv6 addresses are only tried on the simulated network.
+- That an error lists its attributes once each and in order, its wording, the order of a success's
+  attributes, and that padding is zeros. The format is also tried against the samples of RFC 5769
+  and a client in Python.
+- Which questions `probe` asks and in what order, its timing, its `local` line, its exit codes, and
+  how it looks up a name and spells an address for the system. It runs against the real server and
+  against simulated peers that send drawn datagrams at drawn times. On real sockets it meets the
+  server, silence, and a flood that outruns its reader. A link-local server is only simulated.
+- That `probe | explain` names the mapping of all nine kinds of simulated router.
 - The rest of the explanation's words: the advice, which unanswered requests suggest filtering, the
   addresses and lines that it cites as evidence, its reason for ignoring or refusing a line, and
   which line a refusal names.
@@ -132,7 +185,10 @@ The server has no rate limit, and a forged sender address gets a reply like any 
 
 ## Where things are
 - share/stun.stet is the wire format, and share/rfc.stet has the definitions that claims judge it by.
+- share/addresses.stet classifies IP addresses.
 - src/binding.stet works out a reply, and src/main.stet has the sockets.
+- In src/probe, question.stet has a request and its answer, plan.stet decides where questions go,
+  record.stet has the socket and prints the record, and main.stet asks.
 - In src/explain, entry.stet reads a line and saved.stet matches replies to requests, and claims
   judge both by format.stet. router.stet draws conclusions, and report.stet words them.
 - NOTES.md has the rules.
