@@ -197,12 +197,9 @@ proof fn places_are_found(reply: [u8], reflection: [u8], origin: [u8], other: [u
   prove rfc.after(attributes, 0) == second
     and rfc.after(attributes, second) == third
     and rfc.after(attributes, third) == attributes.size
-  prove stun.are_whole(attributes, third)
-  prove stun.are_whole(attributes, second)
   prove rfc.after(reply, 20) == 20 + second and rfc.after(reply, 20 + second) == 20 + third
   prove rfc.value_from(reply, 20 + second, 0x802b) == origin[4..]
   prove rfc.value_from(reply, 20 + third, 0x802c) == other[4..]
-  prove rfc.value_from(reply, 20 + second, 0x802c) == other[4..]
 }
 
 fn plain_address(attribute_type: AttributeType, endpoint: Endpoint) -> List<u8> {

@@ -159,9 +159,7 @@ fn answer(server: Server, asked: Size, received: sockets.Received, datagram: [u8
   // A reply that can't be sent is like one that's lost, and the caller will ask again.
   number = if reply.change.other_port { asked ^ 1 } else { asked }
   prove due_from(asked, datagram, reply.bytes)
-      == if reply.change.other_address { number ^ 2 } else { number } by {
-    cases asked
-  }
+    == if reply.change.other_address { number ^ 2 } else { number }
 
   if reply.change.other_address {
     // `reply_from` would put the address that was asked in place of this socket's.
