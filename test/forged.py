@@ -18,6 +18,7 @@ def forge(sender, port, payload):
     size = 8 + len(payload)
     header = struct.pack(">HHH", sender[1], port, size)
     covered = addresses + struct.pack(">II", size, socket.IPPROTO_UDP) + header + payload
+    covered += b"\0" * (size % 2)
     checksum = 0xFFFF - int.from_bytes(covered, "big") % 0xFFFF
     datagram = header + struct.pack(">H", checksum) + payload
     return struct.pack(">IHBB", 6 << 28, size, socket.IPPROTO_UDP, 64) + addresses + datagram
