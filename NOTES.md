@@ -5,6 +5,9 @@
   ticket's conditions let that through where the network has public addresses, as it does in IPv6,
   but it also says that a public server mustn't be able to aim `probe` there. So for now it isn't
   believed. The rule is under "Other rules of `probe`".
+- Should `explain` ignore a `received` line of the other family? Someone who knows `probe`'s IPv6
+  socket can forge an IPv4-mapped sender. The record has to have that datagram, and `explain`, which
+  the ticket leaves as it is, then refuses the file for mixing IPv4 with IPv6.
 
 ## Rules that must always hold
 1. The address that I'm told is exactly the one that my request came from.
