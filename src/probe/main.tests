@@ -65,6 +65,23 @@ test "what isn't an answer is recorded unchanged, and the question goes on" {
   })
 }
 
+test "a try that crosses with its answer is recorded too" {
+  scene(() => {
+    run = peers.run("127.0.0.1", [server], request => [
+      Outgoing { ..bare("0111", request), delay: 1s },
+    ])
+    expect run.exit_code == 1
+      and run.outline() == ["sent {server}", "sent {server}", "received {server}"]
+  })
+}
+
+test "a burst of more datagrams than a socket holds is recorded in order" {
+  scene(() => {
+    burst = List.filled_by(300, i => Outgoing { from: endpoint(server), bytes: hex(i.hex(4)) })
+    expect peers.run("127.0.0.1", [server], _ => burst).lines.size == 1 + 3 * 301
+  })
+}
+
 test "a datagram that the system refuses to send is a try, and isn't recorded" {
   scene(() => {
     Udp.send.answer_next(:refused)

@@ -28,6 +28,9 @@ pub data Run {
 // The peers look for requests this often.
 const tick = 50ms
 
+// A simulated socket drops what comes after 256 unread datagrams, so more wait for the next tick.
+const max_burst = 256
+
 // Runs main, while peers at these places react to whatever reaches them. It also checks that the
 // record is just what the peers saw, and that main kept within its limits.
 pub fn run(arguments: Str, places: [Str], react: fn(Arrival) -> List<Outgoing>) -> Run {
@@ -44,7 +47,7 @@ pub fn run(arguments: Str, places: [Str], react: fn(Arrival) -> List<Outgoing>) 
   start = Clock.monotonic()
   var arrivals = List<Arrival>(), times = List<Duration>()
   var pending = List<(Duration, net.Peer, Outgoing)>(), delivered = List<Text>()
-  while process.exit_code() is none {
+  loop {
     now = Clock.monotonic() - start
     expect now < 20s
     for at, listener in listeners {
@@ -59,14 +62,16 @@ pub fn run(arguments: Str, places: [Str], react: fn(Arrival) -> List<Outgoing>) 
       }
     }
 
-    for (due, peer, each) in pending {
-      if due > now { continue }
+    // This comes after the look, since a last try may have crossed with its answer.
+    if process.exit_code() is not none { break }
+
+    for _ in 0..max_burst {
+      (_, peer, each) = pending.remove(pending.find_where(((due, _, _)) => due <= now) else break)
       at = endpoints.find(each.from) else panic("there's no peer at {each.from}")
       expect Udp.reply(listeners[at], peer, each.bytes) is :sent
       delivered.push("received {each.from} {codec.hex(each.bytes)}")
     }
 
-    pending.retain(((due, _, _)) => due > now)
     _ = tasks.sleep(tick)
   }
 
