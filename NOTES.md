@@ -1,13 +1,10 @@
 # Notes
 
 ## Open questions
-- Should `probe` believe a public server whose OTHER-ADDRESS is on the device's own network? The
-  ticket's conditions let that through where the network has public addresses, as it does in IPv6,
-  but it also says that a public server mustn't be able to aim `probe` there. So for now it isn't
-  believed. The rule is under "Other rules of `probe`".
-- Should `explain` ignore a `received` line of the other family? Someone who knows `probe`'s IPv6
-  socket can forge an IPv4-mapped sender. The record has to have that datagram, and `explain`, which
-  the ticket leaves as it is, then refuses the file for mixing IPv4 with IPv6.
+- Do you want a way to tell `probe` that the router has forgotten the port? A router remembers whom
+  a port has contacted. So a second run with the same `--local-port` gets replies that the first run
+  invited, and a strict router would be explained as endpoint-independent, against rule 7. For now
+  such a record has a `reused` line, and its filtering is undetermined unless you remove that line.
 
 ## Rules that must always hold
 1. The address that I'm told is exactly the one that my request came from.
@@ -28,6 +25,8 @@
 11. Whatever arrives, `probe` sends at most 18 datagrams, and ends within 20 seconds of the first.
     They only go to the server's IP address at its two ports, and to a second IP address that the
     rules below believe, at the first port.
+12. With `--local-port`, every datagram that `probe` sends leaves from that port, and the `local`
+    line says so. It never shares the port, or takes another in its place.
 
 ## Other rules of the server
 - A request in the form of RFC 3489, with no magic cookie, gets no reply. Nor does one from
@@ -67,6 +66,11 @@
   and it then stops waiting for answers 18.5 seconds after it began. It can't end before its record
   has been taken, so a reader that stops reading can keep it past the 20 seconds.
 - It also exits with 1 if it has no route to the server, its socket fails, or it can't print.
+- `--local-port` is from 1 to 65535, and may equal `--port` or `--other-port`. If it's in use at the
+  device's IP address, or isn't allowed, `probe` says why and names it, sends and prints nothing,
+  and exits with 1. A socket at another of the device's IP addresses isn't in the way.
+- With `--local-port`, a `reused` line follows the `local` line, since `probe` can't know what the
+  port has been used for.
 
 ## Other rules of `explain`
 - The caller saves its replies, in the text file that README.md describes. That has the requests
@@ -80,9 +84,11 @@
   - The server's address isn't public, and no `local` line gives another address than the one shown.
 - Private, carrier-grade NAT and other reserved ranges aren't public, but the sample ranges of
   RFC 5737 and RFC 3849 are.
-- Saved replies are from one socket, so they can't mix IPv4 with IPv6. An IPv4-mapped address counts
-  as IPv4. A `local` line has to come first, and one with 0.0.0.0, ::, a multicast address or port
-  0 counts as unknown.
+- Saved replies are from one socket, so they can't mix IPv4 with IPv6, even if a forged sender is
+  the cause. An IPv4-mapped address counts as IPv4. A `local` line has to come before any datagram,
+  and one with 0.0.0.0, ::, a multicast address or port 0 counts as unknown.
+- A `reused` line, anywhere in the file, says that the port may have contacted anyone before the
+  file began. No reply then settles anything about filtering. The other answers don't change.
 - A file's replies have to take one route. Among those that aren't ignored, one can't show an IPv4
   address and another an IPv6 address, or one a public address and another one that isn't. Such a
   file is refused, at the line of the first reply that differs from an earlier one.
