@@ -72,17 +72,21 @@ question 1 gets no success or it can't look up the name, and with 2 for a bad op
 A file is the record of one socket, in order, with each datagram in hex. `#` begins a comment.
 
     local ADDRESS:PORT           the device's own address, which is optional
+    reused                       the port may have been used before the record began
     sent ADDRESS:PORT HEX        a datagram, and where it went
     received ADDRESS:PORT HEX    a datagram, and where it came from
 
 If you make one yourself, give each question a new transaction identifier, since a reply to one
-that's reused could be a late copy of the first.
+that's reused could be a late copy of the first. Add a `reused` line if the router may remember an
+earlier use of the port. Any sender that got in may have been contacted then, so filtering is
+undetermined.
 
 `explain` reads standard input if it's given no file. It exits with 0 even if the answers are
 undetermined, with 1 if it can't read the file or refuses one of its lines, and with 2 for a bad
 option.
 
-It assumes that the file has everything that the socket sent, that the servers are honest and are
+It assumes that the file has everything that the socket sent, and that without a `reused` line the
+router remembers no earlier use of the port. It also assumes that the servers are honest and are
 outside the router, and that the router has one of RFC 4787's three behaviors and doesn't reuse a
 public address that it dropped while the file was being made.
 

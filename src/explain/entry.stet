@@ -3,11 +3,16 @@ import addr { Endpoint }
 import codec
 import ./format
 
-pub type Entry = blank | local(Endpoint) | sent(Endpoint, List<u8>) | received(Endpoint, List<u8>)
+pub type Entry =
+  | blank
+  | local(Endpoint)
+  | reused
+  | sent(Endpoint, List<u8>)
+  | received(Endpoint, List<u8>)
 
 // A mistake in the file, as opposed to a bad datagram that it records.
 pub table BadLine | message: LogLine {
-  unknown_form    | "expected `local ADDRESS:PORT`, `sent ADDRESS:PORT HEX` or `received ADDRESS:PORT HEX`"
+  unknown_form    | "expected `local ADDRESS:PORT`, `reused`, `sent ADDRESS:PORT HEX` or `received ADDRESS:PORT HEX`"
   bad_endpoint    | "expected an IP address and a port, such as 192.0.2.1:3478 or [2001:db8::1]:3478"
   bad_hex         | "the datagram isn't in hex"
   late_local      | "`local` can only come once, before any datagram"
@@ -19,6 +24,7 @@ pub fn parse(line: [u8]) -> Entry fails BadLine {
   claim succeeds == format.is_well_formed(line)
   claim if succeeds {
     (result is :local(_)) == format.is_local(line)
+      and (result is :reused) == format.is_reused(line)
       and (result is :sent(_, _)) == format.is_sent(line)
       and (result is :received(_, _)) == format.is_received(line)
       and result.endpoint() == format.endpoint_on(line)
@@ -33,6 +39,7 @@ pub fn parse(line: [u8]) -> Entry fails BadLine {
   match words {
     [] => :blank
     ["local", address] => :local(read_endpoint(address))
+    ["reused"] => :reused
     ["sent", address, ..] => :sent(read_endpoint(address), read_hex(words[2..]))
     ["received", address, ..] => :received(read_endpoint(address), read_hex(words[2..]))
     else => fail :unknown_form
@@ -41,7 +48,7 @@ pub fn parse(line: [u8]) -> Entry fails BadLine {
 
 pub fn Entry.endpoint(self) -> Endpoint? {
   match self {
-    :blank => none
+    :blank | :reused => none
     :local(endpoint) | :sent(endpoint, _) | :received(endpoint, _) => endpoint
   }
 }

@@ -25,6 +25,10 @@ pub spec fn is_local(line: [u8]) -> Bool {
   words_of(line).first() is some(word) and word == "local"
 }
 
+pub spec fn is_reused(line: [u8]) -> Bool {
+  words_of(line).size == 1 and words_of(line)[0] == "reused"
+}
+
 pub spec fn is_sent(line: [u8]) -> Bool { words_of(line).first() is some(word) and word == "sent" }
 
 pub spec fn is_received(line: [u8]) -> Bool {
@@ -33,7 +37,7 @@ pub spec fn is_received(line: [u8]) -> Bool {
 
 pub spec fn is_well_formed(line: [u8]) -> Bool {
   if not is_utf8(content_of(line)) { return false }
-  if words_of(line).is_empty() { return true }
+  if words_of(line).is_empty() or is_reused(line) { return true }
   if endpoint_on(line) is none { return false }
   if is_local(line) { return words_of(line).size == 2 }
   (is_sent(line) or is_received(line)) and datagram_on(line) is not none

@@ -145,10 +145,10 @@ fn mapping(record: Saved) -> Section {
 }
 
 fn filtering(record: Saved) -> Section {
-  spec found = router.filtering(record.contacts, record.replies)
+  spec found = router.filtering(record.contacts, record.replies, record.is_reused)
   claim result.states("Filtering (whose datagrams are let in)", "sender", found)
 
-  finding = router.filtering(record.contacts, record.replies)
+  finding = router.filtering(record.contacts, record.replies, record.is_reused)
   var details = findings(finding, "sender")
   unanswered = router.suspicious_silences(record, finding)
   if unanswered > 0 {
@@ -156,6 +156,9 @@ fn filtering(record: Saved) -> Section {
       "{unanswered.with_noun("request", "requests")} for a reply from another port or address got none."
     )
     details.push("That suggests filtering, but a lost datagram would look the same.")
+  } else if record.is_reused {
+    details.push("The port may have been used before, and any sender may have been contacted then.")
+    details.push("If the router can't remember such a use, remove the `reused` line to learn more.")
   } else if finding.answer(:port) is :undetermined {
     details.push("To learn more, ask for a reply from a port before you send anything to it.")
   } else if finding.answer(:address) is :undetermined {

@@ -114,6 +114,31 @@ test "silence doesn't suggest filtering if the router needn't be the cause" {
   expect text.lines().last() is some(line) and line.starts_with("  To learn more")
 }
 
+test "a port that may have been used before leaves filtering undetermined, and nothing else" {
+  replies = [
+    sent(1, server, "0003 0004 00000006"),
+    received(1, "198.51.100.2:3479", public),
+    exchange(2, "198.51.100.2:3478", public),
+  ].join("\n")
+  (before, filtering) = explain(load([at_home, "", replies])).cut_text("Filtering")
+  expect before.contains("sees): endpoint-independent\n")
+  expect (try filtering).contains("let in): endpoint-independent\n")
+  expect explain(load([at_home, "reused", replies])) == before + """
+    Filtering (whose datagrams are let in): undetermined
+      Depends on the sender's port: undetermined
+      Depends on the sender's IP address: undetermined
+      The port may have been used before, and any sender may have been contacted then.
+      If the router can't remember such a use, remove the `reused` line to learn more.
+
+    """
+}
+
+test "silence still suggests filtering if the port may have been used before" {
+  replies = "{exchange(1, server, public)}\n{sent(2, server, change_port)}"
+  text = explain(load(["reused", replies]))
+  expect text.contains("suggests filtering") and text == explain(load(["", replies]))
+}
+
 const at_home = "local 192.168.1.20:40000"
 const home_server = "203.0.113.7:3478"  // It's reached by the router's public address.
 const own_ipv6 = "[2001:db8:1:1::20]:40000"

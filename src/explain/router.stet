@@ -316,11 +316,12 @@ fn spans_of(behavior: Behavior, replies: [Reply]) -> List<Span> {
 
 // Finds whose datagrams the router lets in. Only a reply that arrived counts, since one that the
 // router stopped looks the same as one that was lost.
-pub fn filtering(contacts: [Contact], replies: [Reply]) -> Finding {
-  // A behavior is ruled out exactly when it would have stopped one of the replies.
+pub fn filtering(contacts: [Contact], replies: [Reply], is_reused: Bool) -> Finding {
+  // A behavior is ruled out exactly when it would have stopped one of the replies. A port that was
+  // used before may have invited any of them then.
   claim every behavior: Behavior {
     result.objections.has(behavior)
-      != every reply in replies { is_invited(behavior, contacts, reply) }
+      != (is_reused or every reply in replies { is_invited(behavior, contacts, reply) })
   }
 
   claim every behavior, objection in result.objections {
@@ -331,6 +332,7 @@ pub fn filtering(contacts: [Contact], replies: [Reply]) -> Finding {
   claim result.answer(:port) is not :yes and result.answer(:address) is not :yes
 
   var objections = Map<Behavior, Objection>()
+  if is_reused { return Finding { objections } }
   for behavior in Behavior.all {
     objections[behavior] = uninvited_reply(behavior, contacts, replies) else continue
   }

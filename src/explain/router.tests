@@ -91,7 +91,7 @@ test "translation needs the device's own address, and a reply" {
 
 fn filtering_of(lines: [Text]) -> (Answer, Answer, Behavior?) {
   record = load(lines)
-  answers(filtering(record.contacts, record.replies))
+  answers(filtering(record.contacts, record.replies, record.is_reused))
 }
 
 test "a reply from a port or a host that wasn't contacted shows that it's let in" {
@@ -99,6 +99,11 @@ test "a reply from a port or a host that wasn't contacted shows that it's let in
     == (:no, :undetermined, none)
   expect filtering_of([sent(1, server), received(1, other_host, public)])
     == (:no, :no, :independent)
+}
+
+test "no reply says anything about filtering if the port may have been used before" {
+  replies = "{sent(1, server)}\n{received(1, each(other_port, other_host), public)}"
+  expect filtering_of(each(["reused", replies], [replies, "reused"])) == nothing_known
 }
 
 test "a reply from the port that was asked says nothing about filtering" {

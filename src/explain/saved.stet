@@ -31,6 +31,7 @@ pub type Saved {
   pub readonly lines: ProofOnly<List<List<u8>>> = proof_only([]),  // All that have been added.
   pub readonly line_count: Size = 0,
   pub readonly local: Endpoint? = none,
+  pub readonly is_reused: Bool = false,  // The port may have had contacts that aren't in the file.
   pub readonly contacts: List<Contact> = [],
   pub readonly replies: List<Reply> = [],
   pub readonly ignored: List<Ignored> = [],
@@ -41,6 +42,7 @@ pub type Saved {
 
   // These have just what the file has: nothing is made up, changed or left out.
   claim every own: Endpoint { (@local == own) == format.has_local(@lines, own) }
+  claim @is_reused == any line in @lines { format.is_reused(line) }
   claim every contact: Contact {
     @contacts.has(contact) == format.has_contact(@lines, contact)
   }
@@ -116,6 +118,7 @@ pub fn Saved.add_line(edit self, text: [u8]) fails BadLine {
   match parsed {
     :blank => {}
     :local(local) => if not is_wildcard(local) { @local = local }
+    :reused => @is_reused = true
     :sent(server, datagram) => {
       @contacts.push(Contact { line, to: server })
       add_request(edit @requests, line, server, datagram)

@@ -107,8 +107,15 @@ test "an IPv4-mapped address is the same as the plain one" {
   expect mapped.replies == load([exchange(1, server, public)]).replies
 }
 
+test "a `reused` line may come anywhere, and again, but not in a comment" {
+  expect load(["reused", "local 10.0.0.2:5000", sent(1, server), " reused  # again"]).is_reused
+  expect not load(["local 10.0.0.2:5000  # reused", "# reused"]).is_reused
+}
+
 test "a mistake in the file is refused" {
-  expect load([each("got {server} 00", "sent", "local {server} 00")]) fails :unknown_form
+  expect load([
+    each("got {server} 00", "sent", "local {server} 00", "reused {server}"),
+  ]) fails :unknown_form
   expect load([each("sent example.com:3478 00", "local 10.0.0.2")]) fails :bad_endpoint
   expect load(["received {server} {each("0", "0g")}"]) fails :bad_hex
   expect load([each(sent(1, server), "local {public}"), "local {public}"]) fails :late_local
