@@ -48,10 +48,10 @@ second. Silence never settles anything, since a reply that the router stopped lo
 was lost. So of the three kinds of filtering, only the endpoint-independent one is ever named.
 
 ## Asking the questions
-    probe HOST [--port PORT] [--other-port PORT]
+    probe HOST [--port PORT] [--other-port PORT] [--local-port PORT]
 
-HOST is an IP address, or a name whose first address is used. The ports have the server's defaults,
-have to differ, and can't be 0. From one socket, `probe` asks:
+HOST is an IP address, or a name whose first address is used. `--port` and `--other-port` have the
+server's defaults, have to differ, and can't be 0. From one socket, `probe` asks:
 1. The server, plainly.
 2. The server, for a reply from its other address and port.
 3. The server, for a reply from its other port.
@@ -67,6 +67,22 @@ still name any other public address, such as the router's, or one on another of 
 `probe` prints the file below, with every datagram, even a late one, a damaged one or a stranger's.
 It takes 18 seconds at the worst, if its output is read promptly. It exits with 1, and says why, if
 question 1 gets no success or it can't look up the name, and with 2 for a bad option.
+
+The system chooses the socket's port, unless you give `--local-port`, from 1 to 65535. To see what
+the router does with your phone software's port, quit that software and run:
+
+    out/probe 198.51.100.1 --local-port 5060 | out/explain
+
+If the port is in use, or the system won't allow it, `probe` says why and exits with 1, with nothing
+sent and no record. It never shares the port, or takes another.
+
+**With `--local-port`, filtering is undetermined.** A router remembers whom a port has contacted, as
+in your last call or the last run of `probe`, and lets them in. That would make a strict router look
+open, so the record has a `reused` line. You still get the public address, translation and mapping,
+and what any silence suggests. If the router has just been switched on, and nothing has used the
+port since, you can remove the line:
+
+    out/probe 198.51.100.1 --local-port 5060 | grep -vx reused | out/explain
 
 ## Saved replies
 A file is the record of one socket, in order, with each datagram in hex. `#` begins a comment.

@@ -11,4 +11,4 @@ limits src/explain/main.stet
 // A server names its second address, so src/probe/plan.stet decides where datagrams may go.
 limits src/probe/main.stet
   may connect to anything
-  may listen on anything:0
+  may listen on anything:0, anything:$--local-port

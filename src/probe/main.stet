@@ -39,9 +39,11 @@ data Options {
   host: net.Host,               // the server's IP address or name
   port: net.Port = 3478,        // the port to ask first
   other_port: net.Port = 3479,  // the second port, unless the server names its own
+  local_port: net.Port?,        // the port to ask from, unless the system is to choose
 }
   where port != other_port, "--port and --other-port have to differ",
-    port != 0 and other_port != 0, "neither port can be 0"
+    port != 0 and other_port != 0, "neither port can be 0",
+    local_port != 0, "--local-port can't be 0"
 
 Options is cli.Cli { host as "HOST" }
 
@@ -107,7 +109,7 @@ fn look_up(host: net.Host) -> (Addr, net.Host) {
 
 fn probe(options: Options) {
   (address, host) = look_up(options.host)
-  recorder = Recorder.open(host, options.port)
+  recorder = Recorder.open(host, options.port, options.local_port)
   server = Endpoint { address, port: u16(options.port.number()) }
   ask_all(recorder, server, u16(options.other_port.number()))
 }

@@ -141,11 +141,14 @@ test "a bad option exits with 2" {
         "127.0.0.1 --port 0",
         "127.0.0.1 --other-port 0",
         "127.0.0.1 --port 65536",
+        "127.0.0.1 --local-port 0",
+        "127.0.0.1 --local-port 65536",
+        "127.0.0.1 --local-port sip",
         "127.0.0.1 127.0.0.2",
         "",
       )
     )
-    expect result.exit_code == 2 and result.stdout == ""
+    expect result.exit_code == 2 and result.stdout == "" and Udp.send never called
   })
 }
 
@@ -182,6 +185,95 @@ test "the real server is asked all six questions, at the places that it names" {
     }
 
     expect Set.of(lines[1..].map(words => words[2][16..40])).size == 6
+  })
+}
+
+const two_hosts = "--host 127.0.0.1 --other-host 127.0.0.2"
+
+// Runs main beside the real server, if that has settings. The system chooses the IP address `own`.
+fn with_server(settings: Str, own: Str, steps: fn()) {
+  scenarios.run(main, autostart: false, other_programs: _ => reflector.main(), () => {
+    if settings != "" { _ = start_command(settings, program: "reflector") }
+    scenarios.wait(1s)
+    Datagrams.local_address.answer_next(:ip(endpoint("{own}:1"), 0))
+    steps()
+  })
+}
+
+test "every question is asked from the chosen port" {
+  (settings, host, own, port, questions) = each(
+    (two_hosts, "127.0.0.1", "127.0.0.1", each(40_000, 1), 6),
+    ("--host ::1", "::1", "[::1]", 65_535, 4),
+    ("--host 127.0.0.2", "127.0.0.2", "127.0.0.1", each(3478, 3479), 4),
+  )
+  with_server(settings, own, () => {
+    result = run_command("{host} --local-port {port}")
+    lines = result.stdout.lines()
+    expect result.exit_code == 0 and result.stderr == ""
+    expect lines[..2] == ["local {own}:{port}", "reused"] and lines.size == 2 + 2 * questions
+
+    shown = lines.filter(line => line.starts_with("received ")).map(line => {
+      bytes = hex(try line.cut_last(' ').1)
+      reply = stun.parse(bytes)
+      stun.decode_address(try reply.value_of(:xor_mapped_address), reply.id)
+    })
+
+    expect shown == List.filled(questions, some(endpoint("{own}:{port}")))
+  })
+}
+
+test "a port that the server has is refused" {
+  with_server(two_hosts, "127.0.0.1", () => {
+    expect run_command("127.0.0.1 --local-port 3479") == scenarios.CommandResult {
+      exit_code: 1,
+      stderr: "probe: can't ask from port 3479: it's in use\n",
+    }
+
+    expect Udp.send never called
+  })
+}
+
+test "a port that the system won't give is refused, and no other is taken" {
+  with_server("", "127.0.0.1", () => {
+    match each(0, 1) {
+      0 => Datagrams.open.answer_next(:failed(:denied))
+      else => Datagrams.bind.answer_next(:failed(:denied))
+    }
+
+    expect run_command("127.0.0.1 --local-port 80") == scenarios.CommandResult {
+      exit_code: 1,
+      stderr: "probe: can't ask from port 80: the system doesn't allow it\n",
+    }
+
+    expect Udp.send never called and Udp.listen never called
+  })
+}
+
+test "its own request is no answer" {
+  with_server("", "127.0.0.1", () => {
+    start = Clock.monotonic()
+    result = run_command("127.0.0.1 --local-port 3478")
+    expect result.exit_code == 1 and result.stderr == "probe: no answer came from {server}\n"
+    expect 3s <= Clock.monotonic() - start < 3.5s
+
+    request = result.stdout.lines()[2].trim_prefix("sent {server} ")
+    try_once = "sent {server} {request}\nreceived {server} {request}\n"
+    expect result.stdout == "local {server}\nreused\n{try_once.repeat(3)}"
+  })
+}
+
+test "a link-local address keeps its network interface at a chosen port" {
+  scene(() => {
+    Datagrams.local_address.answer_next(:ip(endpoint("[fe80::9]:1"), 2))
+    _ = run_command("fe80::1%2 --local-port 5060")
+    expect Datagrams.bind.calls.map(call => "{call.args.host} {call.args.port}")
+      == ["fe80::9%2 5060"]
+  })
+}
+
+test "the help shows --local-port" {
+  scene(() => {
+    expect run_command("--help").stdout.contains("--local-port PORT")
   })
 }
 

@@ -76,7 +76,7 @@ pub fn run(arguments: Str, places: [Str], react: fn(Arrival) -> List<Outgoing>) 
   }
 
   lines: List<Text> = process.stdout().lines().map(line => copy line)
-  check_record(lines, arrivals, delivered)
+  check_record(lines, arrivals, delivered, arguments.contains("--local-port"))
   exit_code = process.exit_code() else panic("it has ended")
   Run {
     exit_code,
@@ -88,10 +88,11 @@ pub fn run(arguments: Str, places: [Str], react: fn(Arrival) -> List<Outgoing>) 
   }
 }
 
-fn check_record(lines: [Text], arrivals: [Arrival], delivered: [Text]) {
+fn check_record(lines: [Text], arrivals: [Arrival], delivered: [Text], is_reused: Bool) {
   expect arrivals.size <= 18
     and Udp.send.calls.count(call => call.result is some(:sent)) == arrivals.size
   expect arrivals.all(each => lines[0] == "local {each.sender}")
+  expect (lines.get(1) == "reused") == is_reused
 
   sent = lines.filter(line => line.starts_with("sent "))
   expect sent.sorted() == arrivals.map(each => "sent {each.at} {codec.hex(each.bytes)}").sorted()
@@ -99,7 +100,8 @@ fn check_record(lines: [Text], arrivals: [Arrival], delivered: [Text]) {
   // Whatever came after the last answer was never received.
   received = lines.filter(line => line.starts_with("received "))
   count = Udp.receive.calls.count(call => call.result is some(:ok(_, _)))
-  expect received == delivered[..count] and lines.size == 1 + sent.size + received.size
+  expect received == delivered[..count]
+  expect lines.size == 1 + Int(is_reused) + sent.size + received.size
 }
 
 // The record without its hex, or its first line.

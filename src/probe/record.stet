@@ -23,15 +23,47 @@ fn host_of(address: Addr, zone: u32) -> net.Host {
 }
 
 // Opens a socket at the device's address that leads to this server, and prints the `local` line.
-pub fn Recorder.open(server: net.Host, port: net.Port) -> Recorder {
+// Without `local_port`, the system chooses a port.
+pub fn Recorder.open(server: net.Host, port: net.Port, local_port: net.Port?) -> Recorder {
   // Connecting sends nothing, and has the system choose that address. The socket itself can't be
   // connected, since it would then hear from nobody else.
   :ok(route) = Udp.connect(server, port) else fail error.other("there's no route to {server}")
   (chosen, zone) = address_of(route)
-  socket = net.listen_udp(host_of(chosen.address, zone), 0)
+  Udp.close(route)  // The system may have given it the very port that's wanted.
+
+  socket = match local_port {
+    some(wanted) => open_unshared(chosen.address, zone, wanted)
+    none => net.listen_udp(host_of(chosen.address, zone), 0)
+  }
+
   (local, _) = address_of(socket)
   io.write_stdout("local {local}\n")
+
+  // The router may remember whom a chosen port has contacted, and this record can't show that.
+  if local_port is not none { io.write_stdout("reused\n") }
   Recorder { socket, local, zone }
+}
+
+// `net.listen_udp` would let another program join a chosen port, and take some of its datagrams.
+fn open_unshared(address: Addr, zone: u32, port: net.Port) -> net.Socket {
+  socket = match Datagrams.open(if address is :v4(_) { :ipv4 } else { :ipv6 }) {
+    :ok(opened) => opened
+    :failed(reason) => fail port_refused(port, reason)
+  }
+
+  if Datagrams.bind(socket, host_of(address, zone), port) is :failed(reason) {
+    fail port_refused(port, reason)
+  }
+
+  socket
+}
+
+fn port_refused(port: net.Port, reason: sockets.SocketError) -> error.Error {
+  match reason {
+    :in_use => error.other("can't ask from port {port}: it's in use")
+    :denied => error.other("can't ask from port {port}: the system doesn't allow it")
+    else => error.other("can't ask from port {port}: {reason}")
+  }
 }
 
 fn address_of(socket: net.Socket) -> (Endpoint, u32) {
