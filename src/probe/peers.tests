@@ -1,11 +1,10 @@
 // Plays the servers and strangers that the real main meets, on a simulated network and clock.
 import addr { Endpoint }
 import codec
-import net
 import sim
 import tasks
 import server/scenarios { start_command }
-import /share/samples { endpoint, listen_at }
+import /share/samples { endpoint, listen_at, send_to }
 import /share/stun
 
 // A request that has reached one of the peers.
@@ -34,19 +33,30 @@ const max_burst = 256
 // Runs main, while peers at these places react to whatever reaches them. It also checks that the
 // record is just what the peers saw, and that main kept within its limits.
 pub fn run(arguments: Str, places: [Str], react: fn(Arrival) -> List<Outgoing>) -> Run {
+  own = if endpoint(places[0]).address is :v4(_) { "127.0.0.9" } else { "[::1]" }
+  run_from(own, arguments, places, react)
+}
+
+// The same, on a device with this IP address.
+pub fn run_from(
+  own: Str,
+  arguments: Str,
+  places: [Str],
+  react: fn(Arrival) -> List<Outgoing>,
+) -> Run {
   sim.set_max_delay(0ms)  // The tests compare exact times.
   endpoints = places.map(endpoint)
   listeners = endpoints.map(listen_at)
 
   // The simulated network doesn't choose an address for a socket that connects.
-  own = endpoint(if endpoints[0].address is :v4(_) { "127.0.0.9:1" } else { "[::1]:1" })
-  Datagrams.local_address.answer_next(:ip(own, 0))
+  Datagrams.local_address.answer_next(:ip(endpoint("{own}:1"), 0))
 
+  before = traffic()
   process = start_command(arguments)
   _ = tasks.sleep(tick / 2)  // Now no tick ties with a timeout of the first question.
   start = Clock.monotonic()
   var arrivals = List<Arrival>(), times = List<Duration>()
-  var pending = List<(Duration, net.Peer, Outgoing)>(), delivered = List<Text>()
+  var pending = List<(Duration, Endpoint, Outgoing)>(), delivered = List<Text>()
   loop {
     now = Clock.monotonic() - start
     expect now < 20s
@@ -55,7 +65,7 @@ pub fn run(arguments: Str, places: [Str], react: fn(Arrival) -> List<Outgoing>) 
       while Udp.receive_now(listener, edit bytes, 65_535) is :ok(_, peer) {
         sender = peer.endpoint() else panic("a sender has an address")
         arrival = Arrival { at: endpoints[at], sender, bytes: replace(edit bytes, []) }
-        for each in react(arrival) { pending.push((now + each.delay, peer, each)) }
+        for each in react(arrival) { pending.push((now + each.delay, sender, each)) }
 
         arrivals.push(arrival)
         times.push(now)
@@ -66,9 +76,9 @@ pub fn run(arguments: Str, places: [Str], react: fn(Arrival) -> List<Outgoing>) 
     if process.exit_code() is not none { break }
 
     for _ in 0..max_burst {
-      (_, peer, each) = pending.remove(pending.find_where(((due, _, _)) => due <= now) else break)
+      (_, to, each) = pending.remove(pending.find_where(((due, _, _)) => due <= now) else break)
       at = endpoints.find(each.from) else panic("there's no peer at {each.from}")
-      expect Udp.reply(listeners[at], peer, each.bytes) is :sent
+      send_to(listeners[at], to, each.bytes)  // A simulated `Udp.reply` only reaches loopback.
       delivered.push("received {each.from} {codec.hex(each.bytes)}")
     }
 
@@ -76,7 +86,7 @@ pub fn run(arguments: Str, places: [Str], react: fn(Arrival) -> List<Outgoing>) 
   }
 
   lines: List<Text> = process.stdout().lines().map(line => copy line)
-  check_record(lines, arrivals, delivered, arguments.contains("--local-port"))
+  check_record(lines, arrivals, delivered, before, arguments.contains("--local-port"))
   exit_code = process.exit_code() else panic("it has ended")
   Run {
     exit_code,
@@ -88,9 +98,25 @@ pub fn run(arguments: Str, places: [Str], react: fn(Arrival) -> List<Outgoing>) 
   }
 }
 
-fn check_record(lines: [Text], arrivals: [Arrival], delivered: [Text], is_reused: Bool) {
-  expect arrivals.size <= 18
-    and Udp.send.calls.count(call => call.result is some(:sent)) == arrivals.size
+// How many datagrams the system has taken and handed over in this test, which may have several
+// runs.
+data Traffic { sent: Int, received: Int }
+
+fn traffic() -> Traffic {
+  Traffic {
+    sent: Udp.send.calls.count(call => call.result is some(:sent)),
+    received: Udp.receive.calls.count(call => call.result is some(:ok(_, _))),
+  }
+}
+
+fn check_record(
+  lines: [Text],
+  arrivals: [Arrival],
+  delivered: [Text],
+  before: Traffic,
+  is_reused: Bool,
+) {
+  expect arrivals.size <= 18 and traffic().sent - before.sent == arrivals.size + delivered.size
   expect arrivals.all(each => lines[0] == "local {each.sender}")
   expect (lines.get(1) == "reused") == is_reused
 
@@ -99,7 +125,7 @@ fn check_record(lines: [Text], arrivals: [Arrival], delivered: [Text], is_reused
 
   // Whatever came after the last answer was never received.
   received = lines.filter(line => line.starts_with("received "))
-  count = Udp.receive.calls.count(call => call.result is some(:ok(_, _)))
+  count = traffic().received - before.received
   expect received == delivered[..count]
   expect lines.size == 1 + Int(is_reused) + sent.size + received.size
 }

@@ -28,7 +28,12 @@ const places: [Str; 4] = [
 ]
 
 // For each of its public ports, a router keeps the places that it has sent to from there.
-type Router { maps_by: Kind, filters_by: Kind, mappings: List<List<Endpoint>> = [] }
+type Router {
+  maps_by: Kind,
+  filters_by: Kind,
+  first_port: Int = 50_000,
+  mappings: List<List<Endpoint>> = [],
+}
 
 // Takes a request out to the server, and returns the reply if that's let in.
 fn Router.exchange(edit self, request: Arrival) -> List<Outgoing> {
@@ -41,7 +46,7 @@ fn Router.exchange(edit self, request: Arrival) -> List<Outgoing> {
   other = places.map(endpoint)
       .first_where(each => each.address != asked.address and each.port != asked.port)
     else panic("it has four")
-  seen_as = endpoint("203.0.113.7:{50_000 + mapping}")
+  seen_as = endpoint("203.0.113.7:{@first_port + mapping}")
   reply = binding.respond(request.bytes, seen_as, Places { asked, other }) else panic("no reply")
   from = Endpoint {
     address: if reply.change.other_address { other.address } else { asked.address },
@@ -78,5 +83,58 @@ test "the mapping of all nine kinds of router is named, and as much of filtering
       """)
     silence = report.lines().first_where(line => line.ends_with("got none."))
     expect silence?.trim().cut_text(" for ").0 == unanswered
+  })
+}
+
+// Runs `probe --local-port 5060` on a device behind the router, and returns the record.
+fn Router.probe_from_5060(edit self) -> List<Text> {
+  arguments = "198.51.100.1 --local-port 5060"
+  run = peers.run_from("192.168.1.20", arguments, places, request => @exchange(request))
+  expect run.exit_code == 0
+  expect run.arrivals.all(each => each.sender == endpoint("192.168.1.20:5060"))
+  run.lines
+}
+
+fn explanation_of(record: [Text]) -> Text {
+  explained = run_command("", input: record.join("\n"), program: "explain")
+  expect explained.exit_code == 0 and not explained.stdout.contains("Ignored")
+  explained.stdout
+}
+
+test "what a router does with a chosen port is explained" {
+  scenarios.run(probe.main, autostart: false, other_programs: _ => explain.main(), () => {
+    var router = Router { maps_by: :cone, filters_by: each(Kind.all), first_port: 15_060 }
+    record = router.probe_from_5060()
+    expect explanation_of(record).starts_with("""
+      Public address: 203.0.113.7:15060
+      Translation: yes
+        The device's own address is 192.168.1.20:5060.
+      Mapping (the public address that a server sees): endpoint-independent
+      """)
+
+    // The router had just been switched on, so the line can go, as README.md says.
+    expect explanation_of(record.filter(line => line != "reused"))
+      .contains("are let in): {filtering(router.filters_by).0}\n")
+  })
+}
+
+test "a router that remembers the last run from a port isn't taken for a more open one" {
+  scenarios.run(probe.main, autostart: false, other_programs: _ => explain.main(), () => {
+    var router = Router { maps_by: each(Kind.all), filters_by: each(Kind.all) }
+    _ = router.probe_from_5060()
+    record = router.probe_from_5060()
+    report = explanation_of(record)
+    expect report.contains("that a server sees): {router.maps_by.title}\n")
+    expect report.contains("""
+      Filtering (whose datagrams are let in): undetermined
+        Depends on the sender's port: undetermined
+        Depends on the sender's IP address: undetermined
+      """)
+
+    // The first run invited the second address, so only that line prevents a false answer.
+    if router.maps_by is :cone and router.filters_by is :per_host {
+      expect explanation_of(record.filter(line => line != "reused"))
+        .contains("are let in): endpoint-independent\n")
+    }
   })
 }
