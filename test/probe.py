@@ -1,6 +1,9 @@
 #!/usr/bin/env python3
-"""Tries the built probe on real sockets: with the built server, with silence, and in a flood."""
+"""Tries the built probe on real sockets: with the built server, with silence, in a flood, and with
+other programs that want its port."""
+import errno
 import os
+import select
 import socket
 import struct
 import subprocess
@@ -8,6 +11,8 @@ import threading
 import time
 
 PORTS = (int(os.environ["PORT"]), int(os.environ["PORT"]) + 1)
+LOCAL_PORT = int(os.environ["PORT"]) + 2
+CHOSEN = ["--local-port", str(LOCAL_PORT)]
 PROBE = [os.path.join(os.environ["BIN"], "probe"), "--port", str(PORTS[0]), "--other-port", "9"]
 
 
@@ -16,28 +21,30 @@ def address(text):
     return host.strip("[]"), int(port)
 
 
-def bound(host, port=0):
+def bound(host, port=0, shares=False):
     sock = socket.socket(socket.AF_INET6 if ":" in host else socket.AF_INET, socket.SOCK_DGRAM)
+    for option in socket.SO_REUSEADDR, socket.SO_REUSEPORT:
+        sock.setsockopt(socket.SOL_SOCKET, option, shares)
     sock.bind((host, port))
     sock.settimeout(10)
     return sock
 
 
-def start(host):
+def start(host, *options):
     """Returns the process, and the address on its `local` line."""
-    process = subprocess.Popen([*PROBE, host], stdout=subprocess.PIPE, stderr=subprocess.PIPE)
+    process = subprocess.Popen([*PROBE, host, *options], stdout=subprocess.PIPE, stderr=subprocess.PIPE)
     word, local = process.stdout.readline().decode().split()
     assert word == "local"
     return process, address(local)
 
 
-def check_real_server():
+def check_real_server(*options):
     hosts = ["--host", "127.0.0.1", "--other-host", "127.0.0.2"]
     ports = ["--port", str(PORTS[0]), "--other-port", str(PORTS[1])]
     with subprocess.Popen([os.environ["PROGRAM"], *hosts, *ports], stdout=subprocess.PIPE) as server:
         try:
             assert server.stdout.readline().startswith(b"listening")
-            record = subprocess.check_output([*PROBE, "127.0.0.1"], text=True, timeout=30)
+            record = subprocess.check_output([*PROBE, "127.0.0.1", *options], text=True, timeout=30)
 
             # A record that can't be written isn't a success.
             with open("/dev/full", "w") as full:
@@ -47,6 +54,8 @@ def check_real_server():
             server.terminate()
 
     local, *lines = [line.split() for line in record.splitlines()]
+    if options:
+        assert local == ["local", f"127.0.0.1:{LOCAL_PORT}"] and lines.pop(0) == ["reused"]
     a, b, c, d = (f"127.0.0.{host}:{port}" for host in (1, 2) for port in PORTS)
     assert [line[:2] for line in lines[0::2]] == [["sent", to] for to in (a, a, a, b, c, a)]
     assert [line[:2] for line in lines[1::2]] == [["received", by] for by in (a, d, b, b, c, a)]
@@ -105,6 +114,33 @@ def check_flood():
     assert (process.wait(), sent) == (0, 18) and ended[0] - began < 20, (sent, ended[0] - began)
 
 
+def check_refused(host):
+    ended = subprocess.run([*PROBE, host, *CHOSEN], capture_output=True, text=True, timeout=30)
+    message = f"probe: can't ask from port {LOCAL_PORT}: it's in use\n"
+    assert (ended.returncode, ended.stdout, ended.stderr) == (1, "", message), ended
+
+
+def check_never_shared(host):
+    """Whichever has the port first keeps it, even from a program that's willing to share."""
+    with bound(host, PORTS[0]) as server:
+        for shares in False, True:
+            with bound(host, LOCAL_PORT, shares):
+                check_refused(host)
+        assert not select.select([server], [], [], 0)[0], "a refused probe sent something"
+
+        process, local = start(host, *CHOSEN)
+        with process:
+            try:
+                bound(host, LOCAL_PORT, shares=True)
+                raise AssertionError("another socket joined the port")
+            except OSError as error:
+                assert error.errno == errno.EADDRINUSE, error
+            check_refused(host)
+            assert process.wait() == 1
+        assert local == (host, LOCAL_PORT)
+        assert [server.recvfrom(100)[1][:2] for _ in range(3)] == [local] * 3
+
+
 def has_ipv6():
     try:
         return bool(bound("::1"))
@@ -113,9 +149,12 @@ def has_ipv6():
 
 
 check_real_server()
+check_real_server(*CHOSEN)
 check_silence("127.0.0.1", 65507)
+check_never_shared("127.0.0.1")
 if has_ipv6():
     check_silence("::1", 65527)
+    check_never_shared("::1")
 else:
     print("this machine has no IPv6, so that wasn't tried")
 check_flood()
