@@ -28,6 +28,9 @@ claim never uses Stdout except [
 
 claim never uses Recorder.send except [ask_all]
 
+// No option lets another program share the port.
+claim never uses Datagrams.set_option
+
 const tries = 3
 const wait_per_try = 1s
 
@@ -71,6 +74,7 @@ fn ask(recorder: Recorder, asked: Question, give_up_at: MonotonicTime) -> Answer
 
 fn ask_all(recorder: Recorder, server: Endpoint, other_port: u16) {
   claim Udp.send.calls.size <= 18
+  claim if succeeds { io.write_stdout never failed _ }
 
   // Only the first answer has a say in where datagrams go.
   claim before Recorder.send(_, to, _) {
@@ -116,6 +120,13 @@ fn probe(options: Options) {
 
 fn main() -> u8 {
   claim Udp.send.calls.size <= 18
+
+  // With --local-port, every datagram leaves by a socket that the system bound to that port.
+  claim before Udp.send(socket, _, _, _) {
+    any cli.read<Options>(_, _, _, _, _) returned options {
+      if options.local_port is some(wanted) { record.is_bound_at(socket, wanted) }
+    }
+  }
 
   // A record that lacks a line never passes for a whole one.
   claim if result == 0 { io.write_stdout never failed _ }

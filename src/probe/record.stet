@@ -22,9 +22,34 @@ fn host_of(address: Addr, zone: u32) -> net.Host {
   net.any_host(if needs_zone { "{address}%{zone}" } else { "{address}" })
 }
 
+pub spec fn is_bound_at(socket: net.Socket, port: net.Port) -> Bool {
+  any Datagrams.bind(bound, _, its_port) returned outcome {
+    outcome is :done and identical(bound, socket) and its_port == port
+  }
+}
+
 // Opens a socket at the device's address that leads to this server, and prints the `local` line.
 // Without `local_port`, the system chooses a port.
 pub fn Recorder.open(server: net.Host, port: net.Port, local_port: net.Port?) -> Recorder {
+  // A chosen port is the only one that's tried, and nothing is printed unless the system gave it.
+  claim if succeeds and local_port is some(wanted) { is_bound_at(result.socket, wanted) }
+  claim before Datagrams.bind(_, _, tried) { tried == local_port and Udp.close called }
+  claim if local_port is not none { net.listen_udp never called }
+  claim before io.write_stdout(_) { local_port is none or Datagrams.bind returned :done }
+
+  // It prints where the system says that the socket is, and then `reused` just for a chosen port.
+  claim if succeeds { io.write_stdout never failed _ }
+  claim if succeeds {
+    io.write_stdout.calls.size == if local_port is none { 1 } else { 2 }
+      and last Datagrams.local_address(asked) returned some(:ip(own, _))
+      and identical(asked, result.socket)
+      and any io.write_stdout(line) returned _ { line == "local {own}\n" }
+  }
+
+  claim if succeeds and local_port is not none {
+    last io.write_stdout(line) returned _ and line == "reused\n"
+  }
+
   // Connecting sends nothing, and has the system choose that address. The socket itself can't be
   // connected, since it would then hear from nobody else.
   :ok(route) = Udp.connect(server, port) else fail error.other("there's no route to {server}")
