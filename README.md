@@ -99,7 +99,8 @@ undetermined.
 
 `explain` reads standard input if it's given no file. It exits with 0 even if the answers are
 undetermined, with 1 if it can't read the file or refuses one of its lines, and with 2 for a bad
-option.
+option. It refuses a file that mixes IPv4 with IPv6, even a record from `probe` in which a forged
+sender is the cause.
 
 It assumes that the file has everything that the socket sent, and that without a `reused` line the
 router remembers no earlier use of the port. It also assumes that the servers are honest and are
@@ -148,6 +149,10 @@ may still lose a reply.
 - A datagram counts as an answer just if it's an intact success or error with that identifier.
 - Each datagram that the system takes or hands over is printed once, with its address and all its
   bytes, before the next is sent or received. If that fails, the exit code isn't 0.
+- With `--local-port`, each is sent by a socket that the system bound to that port. No other port is
+  tried, and no record is begun unless the system gave that one.
+- The `local` line has the address that the system reports for the socket. A `reused` line follows
+  just when a port was chosen.
 
 **Reading saved replies.** `explain` takes every line of its input, in order, and accepts just the
 files that have the form above and in NOTES.md, and whose usable replies NOTES.md's rules put on one
@@ -156,7 +161,8 @@ not.
 - It uses a reply exactly when the file has it and NOTES.md's rules allow it. The reply's address,
   its sender, and where and when its request first went are those in the file.
 - Every other `received` line is listed as ignored. Each `sent` line counts as a contact, and the
-  device's own address is the one on the `local` line.
+  device's own address is the one on the `local` line. The port counts as used before just if there's
+  a `reused` line.
 
 **Drawing conclusions.** A behavior is ruled out exactly when the replies have one of these:
 - For mapping, one public address that was seen by servers that the behavior tells apart.
@@ -164,6 +170,7 @@ not.
   doesn't tell apart. One request counts as before another if it was answered before the other was
   first sent.
 - For filtering, a reply that the behavior would have stopped, given all that had been sent by then.
+  With a `reused` line, nothing is ruled out for filtering.
 
 Under the assumptions above, no loss, delay, repeat or forgotten mapping rules out the router's real
 mapping behavior. An answer is yes or no just when some behavior is left and all that are left
@@ -187,11 +194,14 @@ src/explain/format.stet match the RFCs and these pages is for a reader to check.
 - That an error lists its attributes once each and in order, its wording, the order of a success's
   attributes, and that padding is zeros. The format is also tried against the samples of RFC 5769
   and a client in Python.
-- Which questions `probe` asks and in what order, its timing, its `local` line, its exit codes, and
+- Which questions `probe` asks and in what order, its timing, its IP address, its exit codes, and
   how it looks up a name and spells an address for the system. It runs against the real server and
   against simulated peers that send drawn datagrams at drawn times. On real sockets it meets the
   server, silence, and a flood that outruns its reader. A link-local server is only simulated.
-- That `probe | explain` names the mapping of all nine kinds of simulated router.
+- That the system reports a chosen port as it was bound and shares it with nobody, and the message
+  if it can't be had. These run on real sockets, except that a forbidden port is only simulated.
+- That `probe | explain` names the mapping of all nine kinds of simulated router, even one that
+  remembers an earlier run from the same port.
 - The rest of the explanation's words: the advice, which unanswered requests suggest filtering, the
   addresses and lines that it cites as evidence, its reason for ignoring or refusing a line, and
   which line a refusal names.
