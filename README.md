@@ -161,8 +161,8 @@ not.
 - It uses a reply exactly when the file has it and NOTES.md's rules allow it. The reply's address,
   its sender, and where and when its request first went are those in the file.
 - Every other `received` line is listed as ignored. Each `sent` line counts as a contact, and the
-  device's own address is the one on the `local` line. The port counts as used before just if there's
-  a `reused` line.
+  device's own address is the one on the `local` line. The port counts as used before just if
+  there's a `reused` line.
 
 **Drawing conclusions.** A behavior is ruled out exactly when the replies have one of these:
 - For mapping, one public address that was seen by servers that the behavior tells apart.
