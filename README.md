@@ -121,11 +121,10 @@ own file. The rules have limits:
 **The reply.** For every datagram and source address, the code that works it out doesn't crash, and:
 - It answers just the intact binding requests. A checksum, if there is one, has to be right.
 - The transaction identifier comes back unchanged.
-- The reply's address decodes to exactly the source, unless the request has an unknown required
-  attribute or asks for a second IP address that the server doesn't have, which get error 420, or
-  else has a CHANGE-REQUEST of the wrong size, which gets error 400.
-- An error names every unknown required attribute, and CHANGE-REQUEST if that asks for a second IP
-  address that the server doesn't have. It names nothing else.
+- A request gets error 420 if it has an unknown required attribute, or a CHANGE-REQUEST for a second
+  IP address that the server doesn't have. The error names all such attributes, and nothing else.
+- Otherwise, a request with a CHANGE-REQUEST of the wrong size gets error 400.
+- Every other request gets a success, whose address decodes to exactly the source.
 - With two addresses, a success has RESPONSE-ORIGIN and OTHER-ADDRESS. No other reply has either.
 - The reply is itself intact: its attributes are whole, and it has a right checksum just when the
   request had one. It isn't a request, so two servers can't be made to answer each other.
@@ -138,7 +137,8 @@ reply leaves by a socket at the other port, or at the other host, exactly when a
 asks for that. RESPONSE-ORIGIN is where that socket was opened, and OTHER-ADDRESS is the host and
 the port that weren't asked. No datagram or sender crashes the server, and a socket's loop only
 returns if the system fails or cancels a receive. The proof stops at the calls to the system, which
-may still lose a reply.
+may still lose a reply, or send it from another IP address than RESPONSE-ORIGIN gives. It does that
+if a host is a broadcast address (see REVIEWS.md).
 
 **Asking.** Whatever arrives, `probe` sends at most 18 datagrams, and at most three for a question.
 - Each is an intact binding request for just its question's change, with an identifier that was
@@ -146,13 +146,18 @@ may still lose a reply.
 - Each goes to the server, or to the second port or address that the first answer and NOTES.md's
   rules give. An OTHER-ADDRESS is believed exactly when those rules allow it. If the server's address
   is public, so is every address that's sent to.
-- A datagram counts as an answer just if it's an intact success or error with that identifier.
-- Each datagram that the system takes or hands over is printed once, with its address and all its
-  bytes, before the next is sent or received. If that fails, the exit code isn't 0.
-- With `--local-port`, each is sent by a socket that the system bound to that port. No other port is
-  tried, and no record is begun unless the system gave that one.
+- The check for an answer passes just an intact success or error with the identifier it's given.
+- Each datagram that's sent or received is printed once, with its address and all its bytes, before
+  the next is sent or received. If printing fails, the exit code isn't 0.
+- With `--local-port`, every datagram leaves by a socket that the system bound to that port. No other
+  port is tried, and no record is begun unless the system gave that one.
 - The `local` line has the address that the system reports for the socket. A `reused` line follows
   just when a port was chosen.
+
+It isn't proved that those rules are given the right facts. That the server and its ports are the
+ones that you named, and that each datagram is checked against its question's identifier, is only
+tested. That the rules are given the device's own address is neither proved nor tested, and keeping
+a public server off the device's IPv6 network depends on it.
 
 **Reading saved replies.** `explain` takes every line of its input, in order, and accepts just the
 files that have the form above and in NOTES.md, and whose usable replies NOTES.md's rules put on one
@@ -173,10 +178,12 @@ not.
   With a `reused` line, nothing is ruled out for filtering.
 
 Under the assumptions above, no loss, delay, repeat or forgotten mapping rules out the router's real
-mapping behavior. An answer is yes or no just when some behavior is left and all that are left
-agree, and a behavior is named just when it's the last one. Otherwise it's undetermined. Translation
-is undetermined without both a reply and the device's own address, and is otherwise yes just when
-some reply shows another address.
+mapping behavior. For filtering, that's only tested.
+
+An answer is yes or no just when some behavior is left and all that are left agree, and a behavior
+is named just when it's the last one. Otherwise it's undetermined. Translation is undetermined
+without both a usable reply and the device's own address, and is otherwise yes just when some usable
+reply shows another address.
 
 **Printing them.** The four headings, the "Depends on" answers and the behaviors that it says the
 router "isn't" are the ones that were found. It only gives one public address if every usable reply
