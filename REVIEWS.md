@@ -59,3 +59,52 @@ with these three slips:
 - Datagrams were matched against another identifier than the question's.
 - The rules on OTHER-ADDRESS were given :: as the device's own address, which would let a public
   server aim `probe` at the device's IPv6 network. **All 34 of `probe`'s tests pass with that one.**
+
+## 2027-01-06, at 18c4ae9
+This review looked where the one above didn't. One small bug was found, in `explain`. None was found
+in `probe`, and no other in the server. The code is unchanged, so the bug and gaps above still stand.
+
+### Bug: `explain` refuses an all-IPv4 file whose `local` line has [::]
+- **Input.** `sed 's/^local .*/local [::]:40000/' examples/replies.txt | out/explain`. It's the same
+  with the server spelled [::ffff:198.51.100.1].
+- **Right answer.** Exit 0, with the public address 203.0.113.7:62001 and translation undetermined,
+  as with `local 0.0.0.0:40000` or no `local` line. NOTES.md says that a `local` line with :: counts
+  as unknown, and that an IPv4-mapped address counts as IPv4. Every datagram here is IPv4.
+- **What it did.** It exited with 1: "line 3: IPv4 and IPv6 take different routes, so save them in
+  different files". There's no IPv6 datagram to move. `local 0.0.0.0:0` in an all-IPv6 file is
+  refused in the same way.
+- **Who is hurt.** Anyone who saves a dual-stack socket's traffic, since such a socket reports [::]
+  as its address while it asks an IPv4 server. A real one's record was refused. It gives no wrong
+  verdict, and `probe` prints the exact address, so its records aren't affected.
+
+### Known gaps, for the owner to decide
+Each was tried, and isn't counted as a bug.
+1. **`probe`'s own question 3 can change the mapping that it then measures.** A model router kept one
+   public port for every server, but took a new one for a place whose datagram it had stopped. Routers
+   that track stopped datagrams as connections are said to do that, but no real one was tried.
+   Question 3 has the second port send such a datagram, and question 4 then asks that port. With a
+   server at one address, mapping is a firm "address-and-port-dependent". With two, it's "No router
+   behaves like this. The replies may be from more than one socket."
+2. **A dead second address is taken as a hint about the router.** Behind a router that lets everyone
+   in, a server named a second address that never answered, even question 5. The explanation says
+   "That suggests filtering", and doesn't mention question 5. The verdict stays undetermined.
+3. **With `--local-port`, the explanation may not say why filtering is undetermined.** The words about
+   the `reused` line are left out whenever a silence suggests filtering, as behind a strict router.
+4. **A file whose lines end in CR alone, and that begins with a comment, is all one comment.**
+   examples/replies.txt in that form gives "There's no usable reply", with exit 0 and no warning.
+
+### What was tried
+The release builds ran on loopback. The wildcard hosts were only tried on the simulated network. No
+real router or link-local address was tried.
+- **The server.** Forged IPv4 senders (port 0, broadcast and its own four places) with each kind of
+  change, and forged ICMP errors. 200,000 callers at different addresses each got the right answer,
+  in 2 MB of memory. While one socket was flooded with the smallest or largest requests, the other
+  three answered within 2 ms, and SIGTERM, SIGKILL and restarts all worked.
+- **`probe | explain`.** 288 runs, up to 96 at once: nine kinds of router modeled in Python, each with
+  every set of questions 2 to 6 unanswered. The real behavior was never ruled out. The count of
+  silences was right, and so were the lines cited for a shared address or a sender that was let in.
+- **`probe`.** 40 at once for one `--local-port`, of which one got it. Also an empty datagram from
+  port 0, one of 65,507 bytes, ICMP errors, closed or full output, and few file descriptors.
+- **`explain`.** The edges of 28 special address ranges, a FIFO, a pipe that pauses for 19 s, odd file
+  names, closed input and output, tabs, upper-case hex, and comments that aren't UTF-8. Files of
+  200,000 replies with patterned or equal identifiers, or all different addresses, took under 1 s.
