@@ -32,13 +32,20 @@ type Router {
   maps_by: Kind,
   filters_by: Kind,
   first_port: Int = 50_000,
+  minds_stopped: Bool = false,  // It takes a new public port for a place whose datagram it stopped.
   mappings: List<List<Endpoint>> = [],
+  stopped: List<Endpoint> = [],
+}
+
+fn Router.has_one_port_for(self, a: Endpoint, b: Endpoint) -> Bool {
+  if @minds_stopped and (@stopped.has(a) or @stopped.has(b)) { return a == b }
+  @maps_by.is_same(a, b)
 }
 
 // Takes a request out to the server, and returns the reply if that's let in.
 fn Router.exchange(edit self, request: Arrival) -> List<Outgoing> {
   asked = request.at
-  found = @mappings.find_where(contacted => @maps_by.is_same(contacted[0], asked))
+  found = @mappings.find_where(contacted => @has_one_port_for(contacted[0], asked))
   if found is none { @mappings.push([]) }
   mapping = found else (@mappings.size - 1)
   @mappings[mapping].push(asked)
@@ -54,7 +61,9 @@ fn Router.exchange(edit self, request: Arrival) -> List<Outgoing> {
   }
 
   is_let_in = @mappings[mapping].any(contacted => @filters_by.is_same(contacted, from))
-  if is_let_in { [Outgoing { from, bytes: reply.bytes }] } else { [] }
+  if is_let_in { return [Outgoing { from, bytes: reply.bytes }] }
+  @stopped.push(from)
+  []
 }
 
 table filtering(kind: Kind) -> (Str, Str, Str, Str?) {
@@ -136,5 +145,21 @@ test "a router that remembers the last run from a port isn't taken for a more op
       expect explanation_of(record.filter(line => line != "reused"))
         .contains("are let in): endpoint-independent\n")
     }
+  })
+}
+
+test "a router that takes a new port for a place that it stopped has its own mapping named" {
+  scenarios.run(probe.main, autostart: false, other_programs: _ => explain.main(), () => {
+    (maps_by, public) = each((Kind.cone, "203.0.113.7:62001"), (Kind.per_host, "varies"))
+    var router = Router { maps_by, filters_by: :per_port, first_port: 62_001, minds_stopped: true }
+    run = peers.run_from("192.168.1.20", "198.51.100.1", places, asked => router.exchange(asked))
+    report = explanation_of(run.lines)
+    expect report.contains("that a server sees): {maps_by.title}\n")
+    expect report.starts_with("Public address: {public}\n")
+    expect report.contains("are let in): undetermined\n")
+    expect report.contains("  2 requests for a reply from another port or address got none.\n")
+
+    sent = run.outline().filter(line => line.starts_with("sent "))
+    expect run.exit_code == 0 and sent.size == 10 and not sent.has("sent 198.51.100.2:3479")
   })
 }
