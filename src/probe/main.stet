@@ -7,7 +7,7 @@ import error
 import io
 import net
 import /share/rfc
-import /share/stun { TransactionId }
+import /share/stun { Change, TransactionId }
 import ./plan
 import ./question { Answer, Question }
 import ./record { Recorder }
@@ -72,6 +72,18 @@ fn ask(recorder: Recorder, asked: Question, give_up_at: MonotonicTime) -> Answer
   none
 }
 
+// The OTHER-ADDRESS of the first answer, once that has come, if NOTES.md's rules believe it.
+spec fn believed_address(server: Endpoint, own: Addr) -> Endpoint? {
+  if ask.calls.first() is some(first)
+      and first.result is some(some(:success(answer)))
+      and rfc.other_address(answer) is some(other)
+      and plan.may_believe(other, server, own) {
+    other
+  } else {
+    none
+  }
+}
+
 fn ask_all(recorder: Recorder, server: Endpoint, other_port: u16) {
   claim Udp.send.calls.size <= 18
   claim if succeeds { io.write_stdout never failed _ }
@@ -88,6 +100,16 @@ fn ask_all(recorder: Recorder, server: Endpoint, other_port: u16) {
   claim before Recorder.send(_, to, _) {
     if rfc.is_public(server.address) { rfc.is_public(to.address) }
   }
+
+  // A router may take a new public port for a place whose datagram it has stopped. So with a second
+  // address, each answer that it might stop is due from one place, and nothing is ever sent there.
+  claim before ask(_, asked, _) {
+    if believed_address(server, recorder.local.address) is some(other) {
+      asked.change == Change {} or plan.answered_from(asked, server, other) == other
+    }
+  }
+
+  claim before Recorder.send(_, to, _) { to != believed_address(server, recorder.local.address) }
 
   give_up_at = Clock.monotonic() + max_time
   answer = match ask(recorder, Question { to: server }, give_up_at) {

@@ -43,6 +43,16 @@ pub spec fn is_alternate(
   }
 }
 
+// Where the answer is due from, if the server's four places have these two as opposite corners.
+pub spec fn answered_from(asked: Question, server: Endpoint, other: Endpoint) -> Endpoint {
+  is_first_address = (asked.to.address == server.address) != asked.change.other_address
+  is_first_port = (asked.to.port == server.port) != asked.change.other_port
+  Endpoint {
+    address: if is_first_address { server.address } else { other.address },
+    port: if is_first_port { server.port } else { other.port },
+  }
+}
+
 // Returns the OTHER-ADDRESS of the server's first answer, if it has one that can be believed.
 pub fn second_address(answer: [u8], server: Endpoint, own: Addr) -> Endpoint? {
   claim every other: Endpoint {

@@ -74,7 +74,12 @@ table filtering(kind: Kind) -> (Str, Str, Str, Str?) {
 
 test "the mapping of all nine kinds of router is named, and as much of filtering as can be" {
   scenarios.run(probe.main, autostart: false, other_programs: _ => explain.main(), () => {
-    var router = Router { maps_by: each(Kind.all), filters_by: each(Kind.all) }
+    var router = Router {
+      maps_by: each(Kind.all),
+      filters_by: each(Kind.all),
+      minds_stopped: each(false, true),
+    }
+
     run = peers.run("198.51.100.1", places, request => router.exchange(request))
     explained = run_command("", input: run.lines.join("\n"), program: "explain")
     report = explained.stdout
@@ -129,7 +134,12 @@ test "what a router does with a chosen port is explained" {
 
 test "a router that remembers the last run from a port isn't taken for a more open one" {
   scenarios.run(probe.main, autostart: false, other_programs: _ => explain.main(), () => {
-    var router = Router { maps_by: each(Kind.all), filters_by: each(Kind.all) }
+    var router = Router {
+      maps_by: each(Kind.all),
+      filters_by: each(Kind.all),
+      minds_stopped: each(false, true),
+    }
+
     _ = router.probe_from_5060()
     record = router.probe_from_5060()
     report = explanation_of(record)
