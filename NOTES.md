@@ -27,6 +27,8 @@
     rules below believe, at the first port.
 12. With `--local-port`, every datagram that `probe` sends leaves from that port, and the `local`
     line says so. It never shares the port, or takes another in its place.
+13. When `probe` believes a second address, it never sends to the place from which questions 2 and 3
+    are answered.
 
 ## Other rules of the server
 - A request in the form of RFC 3489, with no magic cookie, gets no reply. Nor does one from
@@ -60,6 +62,7 @@
   public just when the server's address is. An IPv4-mapped address is never believed.
 - Nor may a public server name the device's own IP address, or an IPv6 address with the same first
   64 bits, unless the server is there too.
+- A second address that's believed but dead leaves questions 2, 3 and 5 unanswered.
 - A datagram that the system refuses to send counts as a try, and isn't in the record. One from a
   sender with no address is recorded as from [::]:0.
 - Each line is printed as it happens, so a flood takes no memory. A slow reader holds `probe` up,

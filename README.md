@@ -54,15 +54,21 @@ HOST is an IP address, or a name whose first address is used. `--port` and `--ot
 server's defaults, have to differ, and can't be 0. From one socket, `probe` asks:
 1. The server, plainly.
 2. The server, for a reply from its other address and port.
-3. The server, for a reply from its other port.
+3. The second IP address at the first port, for a reply from the other port.
 4. The server's IP address at the second port, plainly.
 5. The second IP address at the first port, plainly.
 6. The server, plainly again.
 
 The second address and port come from OTHER-ADDRESS in the first answer. If there's none that
-NOTES.md's rules believe, `probe` skips questions 2 and 5 and uses `--other-port`. Those rules keep
-a public server from aiming it at a private address, or at the device's own IPv6 network. It can
-still name any other public address, such as the router's, or one on another of the home's networks.
+NOTES.md's rules believe, `probe` skips questions 2 and 5, puts question 3 to the server, and uses
+`--other-port`. Those rules keep a public server from aiming it at a private address, or at the
+device's own IPv6 network. It can still name any other public address, such as the router's, or one
+on another of the home's networks.
+
+Some routers take a new public port for any place whose datagram they've stopped. With a second
+address that does no harm, since questions 2 and 3 are answered from a place that `probe` never
+sends to. **With no second address, such a router can get a wrong verdict on mapping,** since
+question 4 goes to the place that question 3 is answered from.
 
 `probe` prints the file below, with every datagram, even a late one, a damaged one or a stranger's.
 It takes 18 seconds at the worst, if its output is read promptly. It exits with 1, and says why, if
@@ -146,6 +152,8 @@ if a host is a broadcast address (see REVIEWS.md).
 - Each goes to the server, or to the second port or address that the first answer and NOTES.md's
   rules give. An OTHER-ADDRESS is believed exactly when those rules allow it. If the server's address
   is public, so is every address that's sent to.
+- If an OTHER-ADDRESS is believed, none goes to that address and port, and each request for a reply
+  from elsewhere asks for it from just there.
 - The check for an answer passes just an intact success or error with the identifier it's given.
 - Each datagram that's sent or received is printed once, with its address and all its bytes, before
   the next is sent or received. If printing fails, the exit code isn't 0.
@@ -208,7 +216,8 @@ src/explain/format.stet match the RFCs and these pages is for a reader to check.
 - That the system reports a chosen port as it was bound and shares it with nobody, and the message
   if it can't be had. These run on real sockets, except that a forbidden port is only simulated.
 - That `probe | explain` names the mapping of all nine kinds of simulated router, even one that
-  remembers an earlier run from the same port.
+  remembers an earlier run from the same port, or takes a new port for a place that it stopped. The
+  server has two addresses in those tests.
 - The rest of the explanation's words: the advice, which unanswered requests suggest filtering, the
   addresses and lines that it cites as evidence, its reason for ignoring or refusing a line, and
   which line a refusal names.

@@ -57,8 +57,8 @@ def check_real_server(*options):
     if options:
         assert local == ["local", f"127.0.0.1:{LOCAL_PORT}"] and lines.pop(0) == ["reused"]
     a, b, c, d = (f"127.0.0.{host}:{port}" for host in (1, 2) for port in PORTS)
-    assert [line[:2] for line in lines[0::2]] == [["sent", to] for to in (a, a, a, b, c, a)]
-    assert [line[:2] for line in lines[1::2]] == [["received", by] for by in (a, d, b, b, c, a)]
+    assert [line[:2] for line in lines[0::2]] == [["sent", to] for to in (a, a, c, b, c, a)]
+    assert [line[:2] for line in lines[1::2]] == [["received", by] for by in (a, d, d, b, c, a)]
     for _, _, reply in lines[1::2]:
         port, host = struct.unpack_from(">HI", bytes.fromhex(reply), 26)
         shown = socket.inet_ntoa(struct.pack(">I", host ^ 0x2112A442)), port ^ 0x2112

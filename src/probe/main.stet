@@ -101,8 +101,8 @@ fn ask_all(recorder: Recorder, server: Endpoint, other_port: u16) {
     if rfc.is_public(server.address) { rfc.is_public(to.address) }
   }
 
-  // A router may take a new public port for a place whose datagram it has stopped. So with a second
-  // address, each answer that it might stop is due from one place, and nothing is ever sent there.
+  // With a second address, each answer that a router might stop is due from one place, and nothing
+  // is ever sent there.
   claim before ask(_, asked, _) {
     if believed_address(server, recorder.local.address) is some(other) {
       asked.change == Change {} or plan.answered_from(asked, server, other) == other

@@ -169,7 +169,7 @@ test "the real server is asked all six questions, at the places that it names" {
     for i, (to, attributes, from) in [
       ("127.0.0.1:3478", "", "127.0.0.1:3478"),
       ("127.0.0.1:3478", both, "127.0.0.2:3479"),
-      ("127.0.0.1:3478", "0003 0004 00000002", "127.0.0.1:3479"),
+      ("127.0.0.2:3478", "0003 0004 00000002", "127.0.0.2:3479"),
       ("127.0.0.1:3479", "", "127.0.0.1:3479"),
       ("127.0.0.2:3478", "", "127.0.0.2:3478"),
       ("127.0.0.1:3478", "", "127.0.0.1:3478"),

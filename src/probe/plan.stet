@@ -87,5 +87,9 @@ pub fn later_questions(server: Endpoint, second: Endpoint?, other_port: u16) -> 
 
   other = second else return [from_other_port, at_second_port, again]
   at_second_address = Question { to: Endpoint { ..server, address: other.address } }
-  [from_both, from_other_port, at_second_port, at_second_address, again]
+
+  // A router may take a new public port for a place whose datagram it has stopped. So this answer
+  // comes from the same place as `from_both`'s, which no question goes to.
+  via_second_address = Question { ..from_other_port, to: at_second_address.to }
+  [from_both, via_second_address, at_second_port, at_second_address, again]
 }
