@@ -65,10 +65,19 @@ def check_real_server(*options):
         assert local[0] == "local" and shown == address(local[1])
 
 
+def check_nobody_joins(host, port):
+    try:
+        bound(host, port, shares=True)
+        raise AssertionError("another socket joined the port")
+    except OSError as error:
+        assert error.errno == errno.EADDRINUSE, error
+
+
 def check_silence(host, largest):
     """Nothing listens, so the system is told that each request can't be delivered."""
     began = time.monotonic()
     process, local = start(host)
+    check_nobody_joins(*local)
     stranger, payloads = bound(host), [b"abc", b"", os.urandom(largest)]
     for payload in payloads:
         stranger.sendto(payload, local)
@@ -130,11 +139,7 @@ def check_never_shared(host):
 
         process, local = start(host, *CHOSEN)
         with process:
-            try:
-                bound(host, LOCAL_PORT, shares=True)
-                raise AssertionError("another socket joined the port")
-            except OSError as error:
-                assert error.errno == errno.EADDRINUSE, error
+            check_nobody_joins(host, LOCAL_PORT)
             check_refused(host)
             assert process.wait() == 1
         assert local == (host, LOCAL_PORT)

@@ -1,5 +1,6 @@
 #!/usr/bin/env python3
 """Tries the built server on real sockets, with STUN code that shares nothing with the server's."""
+import errno
 import itertools
 import os
 import random
@@ -13,12 +14,17 @@ from contextlib import contextmanager
 
 PORTS = (int(os.environ["PORT"]), int(os.environ["PORT"]) + 1)
 COOKIE = bytes.fromhex("2112a442")
+OFFERS = ([socket.SO_REUSEPORT], [socket.SO_REUSEADDR], [socket.SO_REUSEPORT, socket.SO_REUSEADDR])
+
+
+def command(host, *more):
+    ports = ["--port", str(PORTS[0]), "--other-port", str(PORTS[1])]
+    return [os.environ["PROGRAM"], "--host", host, *more, *ports]
 
 
 @contextmanager
 def server(host, *more):
-    arguments = ["--host", host, *more, "--port", str(PORTS[0]), "--other-port", str(PORTS[1])]
-    process = subprocess.Popen([os.environ["PROGRAM"], *arguments], stdout=subprocess.PIPE)
+    process = subprocess.Popen(command(host, *more), stdout=subprocess.PIPE)
     try:
         assert process.stdout.readline().startswith(b"listening")
         yield process
@@ -156,6 +162,39 @@ def check_flood(process):
     thread.join()
 
 
+def refusal(host, *more):
+    """Returns what the server says, which mustn't start."""
+    ended = subprocess.run(command(host, *more), capture_output=True, text=True, timeout=10)
+    assert (ended.returncode, ended.stdout) == (1, ""), ended
+    return ended.stderr
+
+
+def rival(place, offers):
+    """Returns a socket that offers to share the place, or None if it can't be bound there."""
+    sock = socket.socket(socket.AF_INET6 if ":" in place[0] else socket.AF_INET, socket.SOCK_DGRAM)
+    for option in offers:
+        sock.setsockopt(socket.SOL_SOCKET, option, 1)
+    try:
+        sock.bind(place)
+    except OSError as error:
+        assert error.errno == errno.EADDRINUSE, error
+        sock.close()
+        return None
+    return sock
+
+
+def check_nobody_joins(*hosts):
+    for host, port, offers in itertools.product(hosts, PORTS, OFFERS):
+        assert rival((host, port), offers) is None, f"another socket joined {host}, port {port}"
+
+
+def check_joins_nobody():
+    for host, port, offers in itertools.product(("127.0.0.1", "127.0.0.2"), PORTS, OFFERS):
+        with rival((host, port), offers):
+            message = refusal("127.0.0.1", "--other-host", "127.0.0.2")
+        assert f"{host}:{port}" in message and "already in use" in message, message
+
+
 def has_ipv6():
     try:
         return bool(caller("::1"))
@@ -172,12 +211,15 @@ with server("127.0.0.1") as running:
     check_flood(running)
 
 with server("127.0.0.1", "--other-host", "127.0.0.2") as running:
+    check_nobody_joins("127.0.0.1", "127.0.0.2")
     check_four_places(caller("127.0.0.9"))
     check_largest_requests()
     check_junk()
     check_vanished_callers()
     check_many_callers()
     check_flood(running)
+
+check_joins_nobody()
 
 with server("127.0.0.2"):
     to = ("127.0.0.2", PORTS[1])
