@@ -18,6 +18,10 @@ claim never uses Udp.reply except [answer]
 claim never uses answer except [serve]
 claim never uses serve except [serve_all]
 
+// No socket offers to share its place, even for a moment, as one from `Udp.listen` would.
+claim never uses Udp.listen except [Datagrams.bind]
+claim before Datagrams.set_option(_, option, _) { option is not :reuse_port | :reuse_address }
+
 // UDP can't carry more, so no request is dropped for its size.
 const max_datagram_size = 65_535
 

@@ -226,18 +226,34 @@ with server("127.0.0.2"):
     kind, found, sender = ask(caller(), to, [(3, b"\0\0\0\6"), (0x7FFF, b"")])
     assert (kind, found[10], sender) == (0x111, b"\0\3\x7f\xff", to)
 
+with server("localhost"):
+    check_nobody_joins("127.0.0.1")
+    check_both_ports(caller(), "127.0.0.1")
+
 # Left to itself, the system would send the other port's reply from 127.0.0.1.
 with server("0.0.0.0"):
+    check_nobody_joins("127.0.0.9")
     check_both_ports(caller(), "127.0.0.9")
 
 if has_ipv6():
     with server("::"):
+        check_nobody_joins("::1", "127.0.0.9")
         check_both_ports(caller("::1"), "::1")
         check_both_ports(caller(), "127.0.0.9")
 
-    # An IPv4-mapped address counts as IPv4, though its socket is of another kind.
-    for host, other in (("::ffff:127.0.0.1", "127.0.0.2"), ("127.0.0.1", "::ffff:127.0.0.2")):
+    for host in "::1", "0:0::1", "::1%1", f"::1%{socket.if_indextoname(1)}":
+        with server(host):
+            check_nobody_joins("::1")
+            check_both_ports(caller("::1"), "::1")
+
+    # An IPv4-mapped address counts as IPv4, though with a zone its socket is of another kind.
+    for host, other in (
+        ("::ffff:127.0.0.1", "127.0.0.2"),
+        ("127.0.0.1", "::ffff:127.0.0.2"),
+        ("127.0.0.1", "::ffff:127.0.0.2%1"),
+    ):
         with server(host, "--other-host", other):
+            check_nobody_joins("127.0.0.1", "127.0.0.2")
             check_four_places(caller("127.0.0.9"))
 else:
     print("this machine has no IPv6, so that wasn't tried")

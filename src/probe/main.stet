@@ -28,7 +28,8 @@ claim never uses Stdout except [
 
 claim never uses Recorder.send except [ask_all]
 
-// No option lets another program share the port.
+// No socket offers to share its port, as one from `Udp.listen` would.
+claim never uses Udp.listen except [Datagrams.bind]
 claim never uses Datagrams.set_option
 
 const tries = 3
