@@ -29,6 +29,7 @@
     line says so. It never shares the port, or takes another in its place.
 13. When `probe` believes a second address, it never sends to the place from which questions 2 and 3
     are answered.
+14. The server never shares one of its places with another program.
 
 ## Other rules of the server
 - A request in the form of RFC 3489, with no magic cookie, gets no reply. Nor does one from
@@ -50,6 +51,7 @@
   Without it, a success has neither of those two, so callers have to know the second port.
 - With `--other-host`, the two hosts have to be different IP addresses of one family, and neither a
   wildcard nor multicast. An IPv4-mapped address counts as IPv4.
+- The only name that `--host` takes is localhost, which is 127.0.0.1.
 - The server has no rate limit, since many callers can share one router. So a forger can aim replies
   at a third party, each as large as rule 6 allows.
 
@@ -69,6 +71,7 @@
   and it then stops waiting for answers 18.5 seconds after it began. It can't end before its record
   has been taken, so a reader that stops reading can keep it past the 20 seconds.
 - It also exits with 1 if it has no route to the server, its socket fails, or it can't print.
+- No other program can share its port, even if the system chose it.
 - `--local-port` is from 1 to 65535, and may equal `--port` or `--other-port`. If it's in use at the
   device's IP address, or isn't allowed, `probe` says why and names it, sends and prints nothing,
   and exits with 1. A socket at another of the device's IP addresses isn't in the way.

@@ -23,7 +23,9 @@ different IP addresses of one family, and neither a wildcard nor multicast.
 
 `--port` is 3478 and `--other-port` is 3479, unless you set them. Without `--other-host`, `--host`
 may be 0.0.0.0, or :: to serve IPv6 too. SIGTERM or Ctrl-C stops the server. It exits with 1 if it
-can't listen at all its places, and with 2 for a bad option.
+can't listen at all its places, and with 2 for a bad option. It never shares a place. Nobody else can
+listen at one while it runs, and it doesn't start if another program is there first, even one that
+offers to share.
 
 You can try it on one machine with 127.0.0.1 and 127.0.0.2, where there's no router and so every
 answer is undetermined. Here's a sample that has a router, and a server with one address:
@@ -146,6 +148,9 @@ returns if the system fails or cancels a receive. The proof stops at the calls t
 may still lose a reply, or send it from another IP address than RESPONSE-ORIGIN gives. It does that
 if a host is a broadcast address (see REVIEWS.md).
 
+**Not sharing.** Neither the server nor `probe` ever asks the system to let others share a socket's
+place.
+
 **Asking.** Whatever arrives, `probe` sends at most 18 datagrams, and at most three for a question.
 - Each is an intact binding request for just its question's change, with an identifier that was
   drawn for that question.
@@ -206,6 +211,8 @@ src/explain/format.stet match the RFCs and these pages is for a reader to check.
   with a datagram, such as sending it from the right IP address. These run on a simulated network
   and on real sockets, with the largest requests, callers that vanish, forged senders, and a flood.
   Two IPv6 addresses are only tried on the simulated network.
+- That the system then keeps other programs out of the server's places and `probe`'s, whoever is
+  there first. This runs on real sockets.
 - That an error lists its attributes once each and in order, its wording, the order of a success's
   attributes, and that padding is zeros. The format is also tried against the samples of RFC 5769
   and a client in Python.
@@ -213,8 +220,8 @@ src/explain/format.stet match the RFCs and these pages is for a reader to check.
   how it looks up a name and spells an address for the system. It runs against the real server and
   against simulated peers that send drawn datagrams at drawn times. On real sockets it meets the
   server, silence, and a flood that outruns its reader. A link-local server is only simulated.
-- That the system reports a chosen port as it was bound and shares it with nobody, and the message
-  if it can't be had. These run on real sockets, except that a forbidden port is only simulated.
+- That the system reports a chosen port as it was bound, and the message if it can't be had. These
+  run on real sockets, except that a forbidden port is only simulated.
 - That `probe | explain` names the mapping of all nine kinds of simulated router, even one that
   remembers an earlier run from the same port, or takes a new port for a place that it stopped. The
   server has two addresses in those tests.

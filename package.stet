@@ -4,6 +4,10 @@ stet 55 sha384:26ddffcae810c9e652173bd82c143449b901fbec22662ef3d37be99e9c436ea6b
 limits src/main.stet
   may listen on $--host:($--port or 3478), $--host:($--other-port or 3479)
   may listen on $--other-host:($--port or 3478), $--other-host:($--other-port or 3479)
+  // This is for --host localhost.
+  may listen on 127.0.0.1:($--port or 3478), 127.0.0.1:($--other-port or 3479)
+  // A socket counts as being here until it's bound.
+  may listen on 0.0.0.0:0, [::]:0
 
 limits src/explain/main.stet
   may read $1

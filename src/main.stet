@@ -25,6 +25,9 @@ claim before Datagrams.set_option(_, option, _) { option is not :reuse_port | :r
 // UDP can't carry more, so no request is dropped for its size.
 const max_datagram_size = 65_535
 
+// This is room for a burst of requests. The system may give less.
+const receive_buffer_size = 1 << 20
+
 // Answers STUN binding requests over UDP, on two ports of one or two IP addresses.
 data Options is cli.Cli {
   host: net.Host,  // the address to listen on: 0.0.0.0 for all of IPv4, or :: for IPv6 too
@@ -183,20 +186,44 @@ fn serve_all(server: Server) {
   })
 }
 
-// On a machine with several addresses, the system might send a reply from the wrong one. So each
-// socket reports the address that a request was sent to.
 fn listen(host: net.Host, port: net.Port) -> net.Socket {
-  socket = net.listen_udp(host, port)
+  numeric: net.Host = if host == "localhost" { "127.0.0.1" } else { host }
+  is_ipv4 = addr.parse(numeric)?.unmapped() is some(:v4(_))  // An address with a zone isn't.
+  socket = match Datagrams.open(if is_ipv4 { :ipv4 } else { :ipv6 }) {
+    :ok(opened) => opened
+    :failed(reason) => fail listen_error(reason).error(host, port)
+  }
+
+  _ = Datagrams.set_option(socket, :receive_buffer, :number(receive_buffer_size))
+
+  // On a machine with several addresses, the system might send a reply from the wrong one. So each
+  // socket reports the address that a request was sent to.
   if Datagrams.set_option(socket, :packet_info, :on) is :failed(reason) {
     fail error.other("can't learn where requests to port {port} are sent: {reason}")
+  }
+
+  if Datagrams.bind(socket, numeric, port) is :failed(reason) {
+    fail listen_error(reason).error(host, port)
   }
 
   socket
 }
 
+table listen_error(reason: sockets.SocketError) -> net.ListenError {
+  :in_use     => :in_use
+  :denied     => :denied
+  :invalid    => :not_an_address
+  :no_address => :not_this_machine
+  :too_many   => :too_many
+  else        => :other
+}
+
 spec fn is_open_at(socket: net.Socket, host: net.Host, port: net.Port) -> Bool {
-  any net.listen_udp(its_host, its_port) returned opened {
-    identical(opened, socket) and its_host == host and its_port == port
+  any Datagrams.bind(bound, its_host, its_port) returned outcome {
+    outcome is :done
+      and identical(bound, socket)
+      and its_port == port
+      and if host == "localhost" { its_host == "127.0.0.1" } else { its_host == host }
   }
 }
 

@@ -105,6 +105,31 @@ test "a port that's taken is reported" {
   })
 }
 
+test "a place that the system won't give is reported, with the reason" {
+  scenarios.run(main, autostart: false, () => {
+    (reason, words) = each(
+      (sockets.SocketError.denied, "isn't allowed"),
+      (sockets.SocketError.no_address, "isn't this machine's"),
+      (sockets.SocketError.invalid, "has to be a full address"),
+    )
+    match each(0, 1) {
+      0 => Datagrams.open.answer_next(:failed(reason))
+      else => Datagrams.bind.answer_next(:failed(reason))
+    }
+
+    result = run_command("--host 10.0.0.1")
+    expect result.exit_code == 1 and result.stdout == ""
+    expect result.stderr.contains("10.0.0.1:3478") and result.stderr.contains(words)
+  })
+}
+
+test "each socket asks for room for a burst of requests" {
+  with_server(() => {
+    sizes = Datagrams.set_option.calls.filter(call => call.args.what is :receive_buffer)
+    expect sizes.map(call => call.args.value) == [:number(1 << 20), :number(1 << 20)]
+  })
+}
+
 test "if a socket fails, the server says so and doesn't carry on with one port" {
   scenarios.run(main, autostart: false, () => {
     Datagrams.receive.answer_next(:failed(:closed))

@@ -106,7 +106,7 @@ test "a link-local address keeps its network interface" {
     result = run_command("fe80::1%2")
     expect result.stdout.contains("\nsent [fe80::1]:3478 ")
     expect Udp.connect.calls.map(call => "{call.args.host}") == ["fe80::1%2"]
-    expect Udp.listen.calls.map(call => "{call.args.host}") == ["fe80::9%2"]
+    expect Datagrams.bind.calls.map(call => "{call.args.host}") == ["fe80::9%2"]
     expect Udp.send.calls.map(call => "{call.args.to}") == List.filled(3, "fe80::1%2")
   })
 }
@@ -246,6 +246,7 @@ test "a port that the system won't give is refused, and no other is taken" {
     }
 
     expect Udp.send never called and Udp.listen never called
+    expect Datagrams.bind.calls.all(call => call.args.port == 80)
   })
 }
 

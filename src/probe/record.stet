@@ -33,9 +33,8 @@ pub spec fn is_bound_at(socket: net.Socket, port: net.Port) -> Bool {
 pub fn Recorder.open(server: net.Host, port: net.Port, local_port: net.Port?) -> Recorder {
   // A chosen port is the only one that's tried, and nothing is printed unless the system gave it.
   claim if succeeds and local_port is some(wanted) { is_bound_at(result.socket, wanted) }
-  claim before Datagrams.bind(_, _, tried) { tried == local_port and Udp.close called }
-  claim if local_port is not none { net.listen_udp never called }
-  claim before io.write_stdout(_) { local_port is none or Datagrams.bind returned :done }
+  claim before Datagrams.bind(_, _, tried) { tried == (local_port else 0) and Udp.close called }
+  claim before io.write_stdout(_) { Datagrams.bind returned :done }
 
   // It prints where the system says that the socket is, and then `reused` just for a chosen port.
   claim if succeeds { io.write_stdout never failed _ }
@@ -56,11 +55,7 @@ pub fn Recorder.open(server: net.Host, port: net.Port, local_port: net.Port?) ->
   (chosen, zone) = address_of(route)
   Udp.close(route)  // The system may have given it the very port that's wanted.
 
-  socket = match local_port {
-    some(wanted) => open_unshared(chosen.address, zone, wanted)
-    none => net.listen_udp(host_of(chosen.address, zone), 0)
-  }
-
+  socket = open_unshared(chosen.address, zone, local_port else 0)
   (local, _) = address_of(socket)
   io.write_stdout("local {local}\n")
 
@@ -69,7 +64,7 @@ pub fn Recorder.open(server: net.Host, port: net.Port, local_port: net.Port?) ->
   Recorder { socket, local, zone }
 }
 
-// `net.listen_udp` would let another program join a chosen port, and take some of its datagrams.
+// `net.listen_udp` would let another program join the port, and take some of its datagrams.
 fn open_unshared(address: Addr, zone: u32, port: net.Port) -> net.Socket {
   socket = match Datagrams.open(if address is :v4(_) { :ipv4 } else { :ipv6 }) {
     :ok(opened) => opened
