@@ -83,8 +83,7 @@ def plain(value):
     return socket.inet_ntoa(value[4:]), int.from_bytes(value[2:4], "big")
 
 
-def check_four_places(sock):
-    hosts = ("127.0.0.1", "127.0.0.2")
+def check_four_places(sock, hosts=("127.0.0.1", "127.0.0.2")):
     for host, port, new_host, new_port in itertools.product((0, 1), repeat=4):
         to, change = (hosts[host], PORTS[port]), (3, bytes([0, 0, 0, 4 * new_host + 2 * new_port]))
         kind, found, sender = ask(sock, to, [change])
@@ -195,6 +194,15 @@ def check_joins_nobody():
         assert f"{host}:{port}" in message and "already in use" in message, message
 
 
+def check_broadcast_hosts():
+    for host in "127.255.255.255", "255.255.255.255":
+        assert host in refusal("127.0.0.1", "--other-host", host)
+        assert host in refusal(host, "--other-host", "127.0.0.1")
+    for host in "127.0.0.255", "127.0.255.255", "127.255.255.254":
+        with server("127.0.0.1", "--other-host", host):
+            check_four_places(caller("127.0.0.9"), ("127.0.0.1", host))
+
+
 def has_ipv6():
     try:
         return bool(caller("::1"))
@@ -220,6 +228,7 @@ with server("127.0.0.1", "--other-host", "127.0.0.2") as running:
     check_flood(running)
 
 check_joins_nobody()
+check_broadcast_hosts()
 
 with server("127.0.0.2"):
     to = ("127.0.0.2", PORTS[1])
