@@ -229,3 +229,65 @@ test "with two hosts, the server doesn't start unless it has all four places" {
     expect result.exit_code == 1 and result.stdout == "" and result.stderr.contains("{taken}")
   })
 }
+
+// Whether the server refuses this host beside another, in either order. If not, it has to start.
+fn is_refused(host: Str, other: Str = "127.0.0.1") -> Bool {
+  (a, b) = each((host, other), (other, host))
+  server = start_command("--host {a} --other-host {b}")
+  expect becomes_true(1s, () => server.exit_code() is not none or server.stdout() != "")
+  if server.exit_code() is none { return false }
+
+  expect server.exit_code() == 1 and server.stdout() == ""
+  expect server.stderr().contains(host) and server.stderr().contains("broadcast")
+  true
+}
+
+// Gives the machine this address, among others.
+fn set_network(address: Addr, prefix_bits: Int) {
+  all = [(Addr.v4(0x7f00_0001), 8), (address, prefix_bits), (Addr.v6(0, 1), 128)]
+  Sockets.interfaces.answer_next(:ok(all.map(((own, bits)) => {
+    sockets.InterfaceAddress { device: 1, name: "eth0", address: own, prefix_bits: bits }
+  })))
+}
+
+test "on a network of any size, just the broadcast address is refused" {
+  scenarios.run(main, autostart: false, () => {
+    prefix_bits = each(8..=32)
+    (first, size) = (0x0a00_0000, 2.pow(32 - prefix_bits))
+    set_network(:v4(u32(first + size / 2)), prefix_bits)
+
+    // The last two would be broadcast addresses if the network were half or twice its size.
+    offset = each(size - 1, size - 2, size / 2 - 1, 2 * size - 1)
+    expect is_refused("{Addr.v4(u32(first + offset))}") == (offset == size - 1 and size > 2)
+  })
+}
+
+test "a broadcast address is refused however it's spelled, and IPv6 has none" {
+  scenarios.run(main, autostart: false, () => {
+    if each(true, false) {
+      set_network(:v4(0x0a00_0001), 24)
+      expect is_refused(
+        each("::ffff:10.0.0.255", "::ffff:a00:ff", "::ffff:10.0.0.255%1", "::ffff:255.255.255.255")
+      )
+    } else {
+      set_network(endpoint("[fd00::1]:1").address, each(24, 120))
+      expect not is_refused(each("fd00::ff", "fd00:ff{":ffff".repeat(6)}"), "fd00::1")
+    }
+  })
+}
+
+test "if the system won't list its networks, only 255.255.255.255 is refused" {
+  scenarios.run(main, autostart: false, () => {
+    Sockets.interfaces.answer_next(:failed(:denied))
+    host = each("255.255.255.255", "127.255.255.255", "127.0.0.2")
+    expect is_refused(host) == (host == "255.255.255.255")
+  })
+}
+
+test "a server with one host may have a broadcast address" {
+  scenarios.run(main, autostart: false, () => {
+    server = start_command("--host {each("255.255.255.255", "127.255.255.255")}")
+    expect becomes_true(1s, () => server.stdout().starts_with("listening"))
+    expect Sockets.interfaces never called
+  })
+}
