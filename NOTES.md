@@ -51,6 +51,8 @@
   Without it, a success has neither of those two, so callers have to know the second port.
 - With `--other-host`, the two hosts have to be different IP addresses of one family, and neither a
   wildcard nor multicast. An IPv4-mapped address counts as IPv4.
+- Nor may either be a broadcast address. A network's is its last address, even if its interface is
+  down. IPv6 has none, and nor has a /31 or a /32.
 - The only name that `--host` takes is localhost, which is 127.0.0.1.
 - The server has no rate limit, since many callers can share one router. So a forger can aim replies
   at a third party, each as large as rule 6 allows.

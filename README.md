@@ -21,6 +21,11 @@ options do, so neither can be behind address translation, a forwarded port or a 
 cloud machine's public address often is. Open both UDP ports at both addresses. The two have to be
 different IP addresses of one family, and neither a wildcard nor multicast.
 
+Nor may either be 255.255.255.255, or the broadcast address of one of the machine's networks, since
+its replies would really come from another address. The server names such a host and exits with 1.
+If the system won't list its addresses, only 255.255.255.255 is refused. A network's broadcast
+address is taken to be its last, so one that the system has set to anything else isn't noticed.
+
 `--port` is 3478 and `--other-port` is 3479, unless you set them. Without `--other-host`, `--host`
 may be 0.0.0.0, or :: to serve IPv6 too. SIGTERM or Ctrl-C stops the server. It exits with 1 if it
 can't listen at all its places, and with 2 for a bad option. It never shares a place. Nobody else can
@@ -146,7 +151,7 @@ asks for that. RESPONSE-ORIGIN is where that socket was opened, and OTHER-ADDRES
 the port that weren't asked. No datagram or sender crashes the server, and a socket's loop only
 returns if the system fails or cancels a receive. The proof stops at the calls to the system, which
 may still lose a reply, or send it from another IP address than RESPONSE-ORIGIN gives. It does that
-if a host is a broadcast address (see REVIEWS.md).
+if a host is a broadcast address that the server didn't notice.
 
 **Not sharing.** Neither the server nor `probe` ever asks the system to let others share a socket's
 place.

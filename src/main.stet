@@ -48,6 +48,25 @@ fn address_pair(host: Str, other_host: net.Host?) -> [Addr; 2]? {
   if addresses.is_unicast(first) and addresses.is_unicast(second) { [first, second] } else { none }
 }
 
+// The system lets a socket be bound to a broadcast address, but sends its datagrams from another.
+fn refuse_broadcast(hosts: [net.Host]) {
+  interfaces = if Sockets.interfaces() is :ok(listed) { listed } else { [] }
+  for host in hosts {
+    if addr.parse_with_zone(host) is some((address, _))
+        and is_broadcast(address.unmapped(), interfaces) {
+      fail error.other("{host} is a broadcast address, so no reply can come from it")
+    }
+  }
+}
+
+fn is_broadcast(address: Addr, interfaces: [sockets.InterfaceAddress]) -> Bool {
+  address == :v4(0xffff_ffff) or interfaces.any(each => {
+    // IPv6 has no broadcast, and nor has a network of one or two addresses (RFC 3021).
+    has_broadcast = each.address is :v4(_) and each.prefix_bits <= 30
+    has_broadcast and addr.Net.new(each.address, each.prefix_bits)?.last() == address
+  })
+}
+
 // Sockets 0 and 1 are at --host, and 2 and 3 at --other-host. The odd ones are at --other-port.
 type Server {
   sockets: List<net.Socket>,
@@ -253,6 +272,8 @@ fn Server.open(options: Options) -> Server {
   claim if succeeds { result.is_set_up_by(options) }
 
   Options { host, other_host, port, other_port } = options
+  if other_host is some(other) { refuse_broadcast([host, other]) }
+
   var opened: List<net.Socket> = [listen(host, port), listen(host, other_port)]
   if other_host is some(other) {
     opened.push(listen(other, port))
