@@ -1,6 +1,6 @@
 // These tests run the real main on a simulated machine.
 import server/scenarios { CommandResult, run_command, write_file }
-import ./script { exchange, public, received, server }
+import ./script { exchange, public, received, sent, server }
 
 with scenarios
 
@@ -79,5 +79,33 @@ test "a reply from a carrier's network isn't compared with one from the Internet
     (near, far) = (exchange(1, "100.64.0.9:3478", "100.64.1.20:5000"), exchange(2, server, public))
     expect run_on(["local 192.168.1.20:40000", each("{near}\n{far}", "{far}\n{near}")])
       == refused_at_line_5
+  })
+}
+
+const sample: [u8] = embed "../../examples/replies.txt"
+
+fn run_sample_with(local_line: Str) -> CommandResult {
+  run_command("", input: sample.utf8_lossy().replace("local 192.168.1.20:40000", local_line))
+}
+
+test "a dual-stack socket's IPv4 record is explained" {
+  scenarios.run(main, autostart: false, () => {
+    result = run_sample_with(each("local [::]:40000", "local [2001:db8:1:1::20]:0"))
+    expect result == run_sample_with("") and result.exit_code == 0
+    expect result.stdout.starts_with("Public address: {public}\nTranslation: undetermined\n")
+    expect result.stdout.cut_text("Mapping").1
+      == run_command("", input: sample.utf8_lossy()).stdout.cut_text("Mapping").1
+  })
+}
+
+test "any other mix of families is refused" {
+  scenarios.run(main, autostart: false, () => {
+    refused = CommandResult {
+      exit_code: 1,
+      stderr: "explain: line 3: IPv4 and IPv6 take different routes, so save them in different files\n",
+    }
+
+    expect run_sample_with("local {own_ipv6}") == refused
+    expect run_on(["local [::]:40000", sent(1, server), sent(2, "[2001:db8:9::1]:3478")]) == refused
   })
 }
