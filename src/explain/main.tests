@@ -109,3 +109,33 @@ test "any other mix of families is refused" {
     expect run_on(["local [::]:40000", sent(1, server), sent(2, "[2001:db8:9::1]:3478")]) == refused
   })
 }
+
+const unknown_addresses: [Str; 7] = [
+  "0.0.0.0:40000", "[::]:40000", "[::ffff:0.0.0.0]:1", "224.0.0.1:1", "[ff02::1]:1", "10.0.0.2:0",
+  "[fd00::2]:0",
+]
+
+test "a `local` line that counts as unknown changes nothing, whichever families follow" {
+  scenarios.run(main, autostart: false, () => {
+    parts: [Text; 4] = [
+      "",
+      exchange(1, server, public),
+      exchange(2, "[::ffff:198.51.100.2]:3478", public),
+      exchange(3, "[2001:db8:9::1]:3478", own_ipv6),
+    ]
+    rest = "{each(parts)}\n{each(parts)}"
+    expect run_on(["local {each(unknown_addresses)}", rest]) == run_on(["", rest])
+  })
+}
+
+test "a `local` line that counts as unknown can still only come once, before any datagram" {
+  scenarios.run(main, autostart: false, () => {
+    unknown = "local {each(unknown_addresses)}"
+    known = "local {own_ipv6}"
+    lines = each([unknown, unknown], [unknown, known], [known, unknown], [sent(1, server), unknown])
+    expect run_on(lines) == CommandResult {
+      exit_code: 1,
+      stderr: "explain: line 2: `local` can only come once, before any datagram\n",
+    }
+  })
+}
