@@ -30,6 +30,7 @@
 13. When `probe` believes a second address, it never sends to the place from which questions 2 and 3
     are answered.
 14. The server never shares one of its places with another program.
+15. A `local` line that counts as unknown never makes `explain` refuse a file for mixing families.
 
 ## Other rules of the server
 - A request in the form of RFC 3489, with no magic cookie, gets no reply. Nor does one from
@@ -93,8 +94,9 @@
 - Private, carrier-grade NAT and other reserved ranges aren't public, but the sample ranges of
   RFC 5737 and RFC 3849 are.
 - Saved replies are from one socket, so they can't mix IPv4 with IPv6, even if a forged sender is
-  the cause. An IPv4-mapped address counts as IPv4. A `local` line has to come before any datagram,
-  and one with 0.0.0.0, ::, a multicast address or port 0 counts as unknown.
+  the cause. An IPv4-mapped address counts as IPv4.
+- A `local` line can only come once, before any datagram. One with 0.0.0.0, ::, a multicast address
+  or port 0 counts as unknown. It's of neither family, and the answers are those of a file without it.
 - A `reused` line, anywhere in the file, says that the port may have contacted anyone before the
   file began. No reply then settles anything about filtering. The other answers don't change.
 - A file's replies have to take one route. Among those that aren't ignored, one can't show an IPv4

@@ -113,7 +113,8 @@ undetermined.
 `explain` reads standard input if it's given no file. It exits with 0 even if the answers are
 undetermined, with 1 if it can't read the file or refuses one of its lines, and with 2 for a bad
 option. It refuses a file that mixes IPv4 with IPv6, even a record from `probe` in which a forged
-sender is the cause.
+sender is the cause. A `local` line that gives no exact address and port, such as a dual-stack
+socket's `local [::]:40000`, is of neither family.
 
 It assumes that the file has everything that the socket sent, and that without a `reused` line the
 router remembers no earlier use of the port. It also assumes that the servers are honest and are

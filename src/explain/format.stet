@@ -48,14 +48,14 @@ pub spec fn may_follow(lines: [[u8]], next: [u8]) -> Bool {
   is_well_formed(next) and every line in lines {
     if endpoint_on(line) is some(earlier) and endpoint_on(next) is some(later) {
       not is_local(next)
-        and (is_unknown_local(line) or (earlier.address is :v4(_)) == (later.address is :v4(_)))
+        and (not has_family(line) or (earlier.address is :v4(_)) == (later.address is :v4(_)))
     }
   }
 }
 
-// Such a line belongs to neither family.
-pub spec fn is_unknown_local(line: [u8]) -> Bool {
-  is_local(line) and endpoint_on(line) is some(own) and not can_be_a_source(own)
+// A `local` line that counts as unknown belongs to neither family.
+pub spec fn has_family(line: [u8]) -> Bool {
+  endpoint_on(line) is some(endpoint) and (not is_local(line) or can_be_a_source(endpoint))
 }
 
 // A socket may be bound to other addresses too, and then the system chooses one to send from.

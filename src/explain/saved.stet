@@ -36,7 +36,8 @@ pub type Saved {
   pub readonly replies: List<Reply> = [],
   pub readonly ignored: List<Ignored> = [],
   requests: Requests = Map(),
-  is_ipv6: Bool? = none,  // This is none until a line has given an address.
+  is_past_local: Bool = false,  // There's been a `local` line or a datagram.
+  is_ipv6: Bool? = none,  // This is none until a datagram or the device's own address shows it.
 }
   claim @line_count == @lines.size
 
@@ -64,12 +65,15 @@ pub type Saved {
   }
 
   claim are_requests_in(@requests, @lines)
+  claim @is_past_local == any line in @lines { format.endpoint_on(line) is not none }
   claim if @is_ipv6 is some(is_ipv6) {
-    (any line in @lines { format.endpoint_on(line) is not none }) and every line in @lines {
-      if format.endpoint_on(line) is some(endpoint) { (endpoint.address is :v6(_, _)) == is_ipv6 }
+    (any line in @lines { format.has_family(line) }) and every line in @lines {
+      if format.has_family(line) and format.endpoint_on(line) is some(endpoint) {
+        (endpoint.address is :v6(_, _)) == is_ipv6
+      }
     }
   } else {
-    every line in @lines { format.endpoint_on(line) is none }
+    every line in @lines { not format.has_family(line) }
   }
 
 type Requests = Map<TransactionId, Request>
@@ -106,11 +110,14 @@ pub fn Saved.add_line(edit self, text: [u8]) fails BadLine {
   claim @lines == if succeeds { old @lines + [text] } else { old @lines }
 
   parsed = entry.parse(text)
-  if parsed is :local(_) and @is_ipv6 is not none { fail :late_local }
+  if parsed is :local(_) and @is_past_local { fail :late_local }
   if parsed.endpoint() is some(endpoint) {
     is_ipv6 = endpoint.address is :v6(_, _)
     if @is_ipv6 is some(expected) and is_ipv6 != expected { fail :mixed_families }
-    @is_ipv6 = is_ipv6
+
+    // A wildcard shows no family, since a socket at [::] may carry IPv4.
+    if not (parsed is :local(_) and is_wildcard(endpoint)) { @is_ipv6 = is_ipv6 }
+    @is_past_local = true
   }
 
   prove every reply in @replies { reply.line <= @line_count }
