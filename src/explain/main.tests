@@ -139,3 +139,18 @@ test "a `local` line that counts as unknown can still only come once, before any
     }
   })
 }
+
+fn refused_for_cr(line: Int) -> CommandResult {
+  CommandResult { exit_code: 1, stderr: "explain: line {line}: lines have to end in LF or CR LF\n" }
+}
+
+test "lines that end in CR alone are refused, and those that end in CR LF are read" {
+  scenarios.run(main, autostart: false, () => {
+    text = sample.utf8_lossy()
+    expect run_command("", input: text.replace("\n", "\r")) == refused_for_cr(1)
+    expect run_command("", input: "{text}# my phone's port\rreused\n") == refused_for_cr(11)
+
+    explained = run_command("", input: text.replace("\n", "\r\n"))
+    expect explained.exit_code == 0 and explained == run_command("", input: text)
+  })
+}
