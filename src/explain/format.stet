@@ -35,8 +35,17 @@ pub spec fn is_received(line: [u8]) -> Bool {
   words_of(line).first() is some(word) and word == "received"
 }
 
+// Whether a CR has more than white space on both sides, so that an editor may show two lines.
+pub spec fn is_split_by_cr(line: [u8]) -> Bool {
+  any at in 0..line.size {
+    line[at] == '\r'
+      and (any i in 0..at { not line[i].is_space() })
+      and any i in at + 1..line.size { not line[i].is_space() }
+  }
+}
+
 pub spec fn is_well_formed(line: [u8]) -> Bool {
-  if not is_utf8(content_of(line)) { return false }
+  if is_split_by_cr(line) or not is_utf8(content_of(line)) { return false }
   if words_of(line).is_empty() or is_reused(line) { return true }
   if endpoint_on(line) is none { return false }
   if is_local(line) { return words_of(line).size == 2 }

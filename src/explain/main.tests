@@ -154,3 +154,16 @@ test "lines that end in CR alone are refused, and those that end in CR LF are re
     expect explained.exit_code == 0 and explained == run_command("", input: text)
   })
 }
+
+test "a CR between any two lines is refused, unless one is blank and so nothing is lost" {
+  scenarios.run(main, autostart: false, () => {
+    lines: [Text; 7] = ["", " \t\r", "#", "reused", "reused # a", "local {public}", sent(1, server)]
+    (a, b, ending) = (each(lines), each(lines), each("", "\n", "\r\n"))
+    result = run_command("", input: "\n{a}\r{b}{ending}")
+    if a.is_blank() or b.is_blank() {
+      expect result.exit_code == 0 and result == run_on([a, b])
+    } else {
+      expect result == refused_for_cr(2)
+    }
+  })
+}
