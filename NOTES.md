@@ -84,6 +84,7 @@
 ## Other rules of `explain`
 - The caller saves its replies, in the text file that README.md describes. That has the requests
   too, since a reply alone doesn't show where its request went.
+- White space in that file is a space, a tab, a form feed or a CR.
 - The explanation ignores a reply that's damaged, is an error, answers no earlier request, or has an
   identifier that had been sent to two servers by then. It lists each one that it ignored.
 - It also ignores a reply if the server that was asked may be on this side of the router. The request

@@ -98,7 +98,9 @@ port since, you can remove the line:
     out/probe 198.51.100.1 --local-port 5060 | grep -vx reused | out/explain
 
 ## Saved replies
-A file is the record of one socket, in order, with each datagram in hex. `#` begins a comment.
+A file is the record of one socket, in order, with each datagram in hex. `#` begins a comment. Lines
+end in LF or CR LF. One with more than white space on both sides of a CR is refused, even in a
+comment.
 
     local ADDRESS:PORT           the device's own address, which is optional
     reused                       the port may have been used before the record began

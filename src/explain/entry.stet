@@ -15,6 +15,7 @@ pub table BadLine | message: LogLine {
   unknown_form    | "expected `local ADDRESS:PORT`, `reused`, `sent ADDRESS:PORT HEX` or `received ADDRESS:PORT HEX`"
   bad_endpoint    | "expected an IP address and a port, such as 192.0.2.1:3478 or [2001:db8::1]:3478"
   bad_hex         | "the datagram isn't in hex"
+  lone_cr         | "lines have to end in LF or CR LF"
   late_local      | "`local` can only come once, before any datagram"
   mixed_families  | "IPv4 and IPv6 take different routes, so save them in different files"
   mixed_routes    | "the replies took different routes, and each route needs its own file"
@@ -33,6 +34,9 @@ pub fn parse(line: [u8]) -> Entry fails BadLine {
   claim if succeeds and result is :sent(_, datagram) | :received(_, datagram) {
     format.datagram_on(line) == datagram
   }
+
+  // A CR may have been meant to end the line, and a comment would then swallow the next.
+  if line.trim().has('\r') { fail :lone_cr }
 
   (content, _comment) = line.cut('#')
   words = (content.utf8() else fail :unknown_form).words().list()
