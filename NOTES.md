@@ -1,10 +1,7 @@
 # Notes
 
 ## Open questions
-- Do you want a way to tell `probe` that the router has forgotten the port? A router remembers whom
-  a port has contacted. So a second run with the same `--local-port` gets replies that the first run
-  invited, and a strict router would be explained as endpoint-independent, against rule 7. For now
-  such a record has a `reused` line, and its filtering is undetermined unless you remove that line.
+None.
 
 ## Rules that must always hold
 1. The address that I'm told is exactly the one that my request came from.
@@ -79,7 +76,7 @@
   device's IP address, or isn't allowed, `probe` says why and names it, sends and prints nothing,
   and exits with 1. A socket at another of the device's IP addresses isn't in the way.
 - With `--local-port`, a `reused` line follows the `local` line, since `probe` can't know what the
-  port has been used for.
+  port has been used for. The owner wants no option to leave it out.
 
 ## Other rules of `explain`
 - The caller saves its replies, in the text file that README.md describes. That has the requests
@@ -97,7 +94,8 @@
 - Saved replies are from one socket, so they can't mix IPv4 with IPv6, even if a forged sender is
   the cause. An IPv4-mapped address counts as IPv4.
 - A `local` line can only come once, before any datagram. One with 0.0.0.0, ::, a multicast address
-  or port 0 counts as unknown. It's of neither family, and the answers are those of a file without it.
+  or port 0 counts as unknown. It's of neither family, and the answers are those of a file without
+  it.
 - A `reused` line, anywhere in the file, says that the port may have contacted anyone before the
   file began. No reply then settles anything about filtering. The other answers don't change.
 - A file's replies have to take one route. Among those that aren't ignored, one can't show an IPv4

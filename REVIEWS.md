@@ -1,4 +1,6 @@
 # Reviews
+Each describes the commit that it names. Both bugs have since been mended, and so have the first
+review's gap 1 and the second's gap 4. The second's gap 1 is left only with no second address.
 
 ## 2027-01-06, at b7a3c84
 One small bug was found, in the server. None was found in `probe` or `explain`.
