@@ -28,9 +28,9 @@ address is taken to be its last, so one that the system has set to anything else
 
 `--port` is 3478 and `--other-port` is 3479, unless you set them. Without `--other-host`, `--host`
 may be 0.0.0.0, or :: to serve IPv6 too. SIGTERM or Ctrl-C stops the server. It exits with 1 if it
-can't listen at all its places, and with 2 for a bad option. It never shares a place. Nobody else can
-listen at one while it runs, and it doesn't start if another program is there first, even one that
-offers to share.
+can't listen at all its places, and with 2 for a bad option. It never shares a place. Nobody else
+can listen at one while it runs, and it doesn't start if another program is there first, even one
+that offers to share.
 
 You can try it on one machine with 127.0.0.1 and 127.0.0.2, where there's no router and so every
 answer is undetermined. Here's a sample that has a router, and a server with one address:
