@@ -1,8 +1,5 @@
 # Notes
 
-## Open questions
-None.
-
 ## Rules that must always hold
 1. The address that I'm told is exactly the one that my request came from.
 2. My transaction identifier comes back unchanged.
@@ -23,11 +20,15 @@ None.
     They only go to the server's IP address at its two ports, and to a second IP address that the
     rules below believe, at the first port.
 12. With `--local-port`, every datagram that `probe` sends leaves from that port, and the `local`
-    line says so. It never shares the port, or takes another in its place.
+    line says so. It never takes another in its place.
 13. When `probe` believes a second address, it never sends to the place from which questions 2 and 3
     are answered.
-14. The server never shares one of its places with another program.
-15. A `local` line that counts as unknown never makes `explain` refuse a file for mixing families.
+14. Neither the server nor `probe` ever shares a port with another program, even a port that the
+    system chose. Nobody else can listen there while it runs, and it doesn't start if another
+    program is there first, even one that offers to share.
+15. A `local` line with 0.0.0.0, ::, a multicast address or port 0 counts as unknown. It's of neither
+    family, so it never makes `explain` refuse a file for mixing them, and the answers are those of
+    a file without it.
 
 ## Other rules of the server
 - A request in the form of RFC 3489, with no magic cookie, gets no reply. Nor does one from
@@ -36,24 +37,18 @@ None.
   neither checked nor refused. Those of ICE and TURN, PADDING and RESPONSE-PORT are unknown.
 - An error lists each unknown attribute once, in ascending order. That includes any that follow
   MESSAGE-INTEGRITY, which RFC 8489 would ignore, since the spec makes no exception.
-- A reply has a checksum if its request had one. A request whose checksum is wrong, or isn't its
-  last attribute, isn't intact.
+- A request whose checksum isn't its last attribute isn't intact.
 - Both ports take requests, and each is the other's alternate. With `--other-host`, so do both IP
   addresses. A change counts from where the request was sent.
-- An error always comes from the IP address and port that were asked, so that the caller's router
-  lets it in.
-- Only the first CHANGE-REQUEST counts, and one that isn't four bytes long gets error 400. Without
-  `--other-host`, one that asks for another address gets error 420, which names it.
-- With `--other-host`, a success has the reflected address, RESPONSE-ORIGIN and OTHER-ADDRESS, in
-  that order. OTHER-ADDRESS differs in both IP address and port from where the request was sent.
-  Without it, a success has neither of those two, so callers have to know the second port.
+- Only the first CHANGE-REQUEST counts.
+- With `--other-host`, a success has the reflected address, RESPONSE-ORIGIN and OTHER-ADDRESS in
+  that order.
 - With `--other-host`, the two hosts have to be different IP addresses of one family, and neither a
   wildcard nor multicast. An IPv4-mapped address counts as IPv4.
-- Nor may either be a broadcast address. A network's is its last address, even if its interface is
-  down. IPv6 has none, and nor has a /31 or a /32.
+- Nor may either be 255.255.255.255, or the broadcast address of one of the machine's networks, even
+  if its interface is down. The server names such a host and exits with 1. IPv6 has no broadcast
+  address, and nor has a /31 or a /32.
 - The only name that `--host` takes is localhost, which is 127.0.0.1.
-- The server has no rate limit, since many callers can share one router. So a forger can aim replies
-  at a third party, each as large as rule 6 allows.
 
 ## Other rules of `probe`
 - Each question has a new random identifier, and is sent up to three times, a second apart. It ends
@@ -64,26 +59,25 @@ None.
   public just when the server's address is. An IPv4-mapped address is never believed.
 - Nor may a public server name the device's own IP address, or an IPv6 address with the same first
   64 bits, unless the server is there too.
-- A second address that's believed but dead leaves questions 2, 3 and 5 unanswered.
 - A datagram that the system refuses to send counts as a try, and isn't in the record. One from a
   sender with no address is recorded as from [::]:0.
-- Each line is printed as it happens, so a flood takes no memory. A slow reader holds `probe` up,
-  and it then stops waiting for answers 18.5 seconds after it began. It can't end before its record
-  has been taken, so a reader that stops reading can keep it past the 20 seconds.
+- Each line is printed as it happens, so a flood takes no memory. If a slow reader holds `probe` up,
+  it stops waiting for answers 18.5 seconds after it began.
 - It also exits with 1 if it has no route to the server, its socket fails, or it can't print.
-- No other program can share its port, even if the system chose it.
 - `--local-port` is from 1 to 65535, and may equal `--port` or `--other-port`. If it's in use at the
   device's IP address, or isn't allowed, `probe` says why and names it, sends and prints nothing,
   and exits with 1. A socket at another of the device's IP addresses isn't in the way.
-- With `--local-port`, a `reused` line follows the `local` line, since `probe` can't know what the
-  port has been used for. The owner wants no option to leave it out.
+- The `reused` line comes straight after the `local` line. The owner wants no option to leave it out.
 
 ## Other rules of `explain`
-- The caller saves its replies, in the text file that README.md describes. That has the requests
-  too, since a reply alone doesn't show where its request went.
-- White space in that file is a space, a tab, a form feed or a CR.
+- White space in a saved file is a space, a tab, a form feed or a CR. A line with more than white
+  space on both sides of a CR is refused, even in a comment.
+- A `local` line can only come once, before any datagram. A `reused` line can come anywhere, and only
+  affects filtering.
+- Saved replies are from one socket, so a file that mixes IPv4 with IPv6 is refused. An IPv4-mapped
+  address counts as IPv4.
 - The explanation ignores a reply that's damaged, is an error, answers no earlier request, or has an
-  identifier that had been sent to two servers by then. It lists each one that it ignored.
+  identifier that had been sent to two servers by then.
 - It also ignores a reply if the server that was asked may be on this side of the router. The request
   still counts as a contact. That's when any of these is true:
   - The reply shows that server's IP address, or an IPv6 address with the same first 64 bits.
@@ -91,13 +85,6 @@ None.
   - The server's address isn't public, and no `local` line gives another address than the one shown.
 - Private, carrier-grade NAT and other reserved ranges aren't public, but the sample ranges of
   RFC 5737 and RFC 3849 are.
-- Saved replies are from one socket, so they can't mix IPv4 with IPv6, even if a forged sender is
-  the cause. An IPv4-mapped address counts as IPv4.
-- A `local` line can only come once, before any datagram. One with 0.0.0.0, ::, a multicast address
-  or port 0 counts as unknown. It's of neither family, and the answers are those of a file without
-  it.
-- A `reused` line, anywhere in the file, says that the port may have contacted anyone before the
-  file began. No reply then settles anything about filtering. The other answers don't change.
 - A file's replies have to take one route. Among those that aren't ignored, one can't show an IPv4
   address and another an IPv6 address, or one a public address and another one that isn't. Such a
   file is refused, at the line of the first reply that differs from an earlier one.
@@ -105,11 +92,6 @@ None.
   other. Otherwise the router may have forgotten one and made another. Any datagram may be late or
   repeated, so one request only counts as before another if it was answered before the other's
   identifier was first sent.
-- A router is assumed not to go back to a public address that it dropped. One that does, with
-  another address in between, gets a wrong verdict on mapping, or "No router behaves like this".
-- Silence never settles a question, since a reply that was filtered looks like one that was lost.
-  The explanation stays undetermined, and says what the silence suggests.
 - An unanswered request for another port or address only suggests filtering if its server gave a
   usable reply to some other request, no reply has settled that question, and the device hadn't yet
   contacted another port of that host, or another host, whichever it asked for.
-- If the replies rule out all three of RFC 4787's behaviors, each answer about it is undetermined.
