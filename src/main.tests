@@ -1,32 +1,58 @@
 // These tests run the real main on a simulated network and clock.
-import server/scenarios {
-  becomes_true, checkpoint, run_command, send_sigterm, start_command, udp_connect_to, udp_listen_at,
-  write_bytes,
-}
+import server/scenarios { becomes_true, run_command, start_command }
 import /share/samples { endpoint, hex, listen_at, message, request, send_to }
 import /share/stun
 
 with scenarios
 
-const main_port: net.Port = 8090
-const other_port: net.Port = 8091
+const one_host: [Str; 1] = ["127.0.0.1"]
+const two_hosts: [Str; 2] = ["127.0.0.1", "127.0.0.2"]
 
-fn with_server(scenario: fn()) {
-  scenarios.run(
-    main,
-    settings: ["--host", "127.0.0.1", "--port", "8090", "--other-port", "8091"],
-    scenario,
-  )
+fn scene(steps: fn()) { scenarios.run(main, autostart: false, steps) }
+
+// Takes the steps while a server runs at one or two hosts, and at these ports or else the default
+// ones. The server has to say where it listens, and afterwards SIGTERM has to stop it at once.
+fn with_server(hosts: [Str], ports: (Int, Int)? = none, steps: fn()) {
+  scene(() => {
+    (port, other_port) = ports else (3478, 3479)
+    port_options = if ports is none { "" } else { " --port {port} --other-port {other_port}" }
+    server = start_command("--host {hosts.join(" --other-host ")}{port_options}")
+    greeting = "listening on {hosts.join(" and ")}, ports {port} and {other_port}\n"
+    expect becomes_true(1s, () => server.stdout() == greeting)
+    steps()
+    expect server.exit_code() is none
+    server.signal(:term)
+    expect server.wait_for_exit(999ms) == 0
+  })
 }
 
-// Opens a socket at this port of 127.0.0.1, and points it at the server.
-fn open(caller: Str, port: net.Port) {
-  udp_listen_at(caller, port)
-  udp_connect_to(caller, main_port)
+// One of the hosts, at one of the default ports. Each counts from 0, and wraps around.
+fn place(hosts: [Str], host: Int, port: Int) -> Endpoint {
+  endpoint(addr.join_host_port(hosts[host % 2], u16(3478 + port % 2)))
 }
 
-// Sends a datagram, unless it's empty, and returns the next one that arrives within a second.
-fn send(caller: Str, datagram: [u8]) -> List<u8> { write_bytes(caller, datagram, 1s).bytes() }
+fn caller_at(address: Str) -> net.Socket { listen_at(endpoint(address)) }
+
+// Returns each reply and where it came from, until there's been none for a second.
+fn replies_to(caller: net.Socket, to: Endpoint, datagram: [u8]) -> List<(List<u8>, Endpoint)> {
+  send_to(caller, to, datagram)
+  var replies = List<(List<u8>, Endpoint)>(), bytes = List<u8>()
+  loop {
+    match tasks.limit_waits(1s, () => Udp.receive(caller, edit bytes, 1000)) {
+      :ok(_, sender) =>
+        replies.push((replace(edit bytes, []), sender.endpoint() else panic("it has an address")))
+      :timed_out => return replies
+      else => panic("the caller's socket failed")
+    }
+  }
+}
+
+// Returns the one reply, and where it came from.
+fn ask(caller: net.Socket, to: Endpoint, datagram: [u8]) -> (List<u8>, Endpoint) {
+  replies = replies_to(caller, to, datagram)
+  expect replies.size == 1
+  replies[0]
+}
 
 // The reply to a caller at this port of 127.0.0.1.
 fn reflection(port: Int) -> List<u8> {
@@ -34,47 +60,37 @@ fn reflection(port: Int) -> List<u8> {
 }
 
 test "a request gets one reply, with its own address" {
-  with_server(() => {
-    open("ann", 40_000)
-    expect send("ann", request()) == reflection(40_000)
-    expect send("ann", []).is_empty()
+  with_server(one_host, () => {
+    (caller, server) = (caller_at("127.0.0.1:40000"), endpoint("127.0.0.1:3478"))
+    expect replies_to(caller, server, request()) == [(reflection(40_000), server)]
   })
 }
 
 test "either port answers, and passes a reply to the other when it's asked to" {
-  with_server(() => {
-    (asked, other) = each((main_port, other_port), (other_port, main_port))
-    open("ann", 40_000)
-    udp_connect_to("ann", asked)
-    plain = write_bytes("ann", request(), 1s)
-    expect plain.bytes() == reflection(40_000) and plain.header("from") == "127.0.0.1:{asked}"
-
-    changed = write_bytes("ann", request("0003 0004 00000002"), 1s)
-    expect changed.bytes() == reflection(40_000) and changed.header("from") == "127.0.0.1:{other}"
-    expect send("ann", []).is_empty()
+  with_server(one_host, ports: (8090, 8091), () => {
+    (first, second) = (endpoint("127.0.0.1:8090"), endpoint("127.0.0.1:8091"))
+    (asked, other) = each((first, second), (second, first))
+    caller = caller_at("127.0.0.1:40000")
+    expect ask(caller, asked, request()) == (reflection(40_000), asked)
+    expect ask(caller, asked, request("0003 0004 00000002")) == (reflection(40_000), other)
   })
 }
 
 test "junk gets no reply, and the server carries on" {
-  with_server(() => {
-    open("ann", 40_000)
-    expect send("ann", hex("00")).is_empty()
-    expect send("ann", reflection(40_000)).is_empty()
-    expect send("ann", request()) == reflection(40_000)
+  with_server(one_host, () => {
+    (caller, server) = (caller_at("127.0.0.1:40000"), endpoint("127.0.0.1:3478"))
+    expect replies_to(caller, server, hex("00")).is_empty()
+    expect replies_to(caller, server, reflection(40_000)).is_empty()
+    expect ask(caller, server, request()) == (reflection(40_000), server)
   })
 }
 
 test "callers that ask at once are each told their own address" {
-  with_server(() => {
-    for i in 0..4 {
-      open("caller-{i}", net.Port.of(40_000 + i) else panic("that's a port"))
-    }
-
+  with_server(one_host, () => {
     // Two callers are at each port, and one of each two wants its reply from the other.
-    for i in 2..4 { udp_connect_to("caller-{i}", other_port) }
-
     replies = simulate(only: [], () => tasks.map_index(4, i => {
-      send("caller-{i}", request(if i % 2 == 0 { "" } else { "0003 0004 00000002" }))
+      datagram = request(if i % 2 == 0 { "" } else { "0003 0004 00000002" })
+      ask(caller_at("127.0.0.1:{40_000 + i}"), place(one_host, 0, i / 2), datagram).0
     }))
 
     expect replies == List.filled_by(4, i => reflection(40_000 + i))
@@ -82,15 +98,11 @@ test "callers that ask at once are each told their own address" {
 }
 
 test "SIGTERM stops the server at once" {
-  with_server(() => {
-    since = checkpoint()
-    send_sigterm()
-    expect since.exit_codes() == [0] and checkpoint().at - since.at < 1000
-  })
+  with_server(one_host, () => {})
 }
 
 test "the two ports have to differ, and can't be 0" {
-  scenarios.run(main, autostart: false, () => {
+  scene(() => {
     result = run_command("--host 127.0.0.1 --port 3479")
     expect result.exit_code == 2 and result.stderr.contains("have to differ")
     expect run_command("--host 127.0.0.1 {each("--port", "--other-port")} 0").exit_code == 2
@@ -98,7 +110,7 @@ test "the two ports have to differ, and can't be 0" {
 }
 
 test "a port that's taken is reported" {
-  with_server(() => {
+  with_server(one_host, ports: (8090, 8091), () => {
     ports = each("--port 9000 --other-port 8091", "--port 8091 --other-port 9000")
     result = run_command("--host 127.0.0.1 {ports}")
     expect result.exit_code == 1 and result.stdout == "" and result.stderr.contains("8091")
@@ -106,7 +118,7 @@ test "a port that's taken is reported" {
 }
 
 test "a place that the system won't give is reported, with the reason" {
-  scenarios.run(main, autostart: false, () => {
+  scene(() => {
     (reason, words) = each(
       (sockets.SocketError.denied, "isn't allowed"),
       (sockets.SocketError.no_address, "isn't this machine's"),
@@ -124,53 +136,28 @@ test "a place that the system won't give is reported, with the reason" {
 }
 
 test "each socket asks for room for a burst of requests" {
-  with_server(() => {
+  with_server(one_host, () => {
     sizes = Datagrams.set_option.calls.filter(call => call.args.what is :receive_buffer)
     expect sizes.map(call => call.args.value) == [:number(1 << 20), :number(1 << 20)]
   })
 }
 
 test "if a socket fails, the server says so and doesn't carry on with one port" {
-  scenarios.run(main, autostart: false, () => {
+  scene(() => {
     Datagrams.receive.answer_next(:failed(:closed))
     result = run_command("--host 127.0.0.1 {each("", "--other-host 127.0.0.2")}")
     expect result.exit_code == 1 and result.stderr.contains("a socket failed")
   })
 }
 
-fn with_two_hosts(host: Str, other_host: Str, scenario: fn()) {
-  scenarios.run(main, autostart: false, () => {
-    server = start_command("--host {host} --other-host {other_host}")
-    greeting = "listening on {host} and {other_host}, ports 3478 and 3479\n"
-    expect becomes_true(1s, () => server.stdout() == greeting)
-    scenario()
-    server.signal(:term)
-    expect server.wait_for_exit(1s) == 0
-  })
-}
-
-// Returns the one reply, and where it came from.
-fn ask(socket: net.Socket, to: Endpoint, datagram: [u8]) -> (List<u8>, Endpoint) {
-  send_to(socket, to, datagram)
-  var reply = List<u8>()
-  :ok(_, sender) = tasks.limit_waits(1s, () => Udp.receive(socket, edit reply, 1000))
-    else panic("there's no reply")
-  expect tasks.limit_waits(1s, () => Udp.receive(socket, edit reply, 1000)) is :timed_out
-  (reply, sender.endpoint() else panic("a sender has an address"))
-}
-
-fn place(hosts: [Str], host: Int, port: Int) -> Endpoint {
-  endpoint(addr.join_host_port(hosts[host % 2], u16(3478 + port % 2)))
-}
-
 test "with two hosts, a success leaves from where it's asked to, and says so" {
-  hosts: [Str; 2] = each(["127.0.0.1", "127.0.0.2"], ["2001:db8::1", "2001:db8::2"])
+  hosts: [Str; 2] = each(two_hosts, ["2001:db8::1", "2001:db8::2"])
   is_ipv6 = hosts[0].has(':')
-  with_two_hosts(hosts[0], hosts[1], () => {
-    socket = listen_at(endpoint(if is_ipv6 { "[::1]:40000" } else { "127.0.0.9:40000" }))
+  with_server(hosts, () => {
+    caller = caller_at(if is_ipv6 { "[::1]:40000" } else { "127.0.0.9:40000" })
     (host, port, new_host, new_port) = (each(0, 1), each(0, 1), each(0, 1), each(0, 1))
     flags = 4 * new_host + 2 * new_port
-    (reply, sender) = ask(socket, place(hosts, host, port), request("0003 0004 {flags.hex(8)}"))
+    (reply, sender) = ask(caller, place(hosts, host, port), request("0003 0004 {flags.hex(8)}"))
     expect sender == place(hosts, host + new_host, port + new_port)
     expect reply.size == if is_ipv6 { 92 } else { 56 }
     expect stun.parse(reply).attributes[1..].map(each => (each.type_number, copy each.value)) == [
@@ -181,28 +168,27 @@ test "with two hosts, a success leaves from where it's asked to, and says so" {
 }
 
 test "with two hosts, an error leaves from where its request was sent" {
-  with_two_hosts("127.0.0.1", "127.0.0.2", () => {
-    asked = place(["127.0.0.1", "127.0.0.2"], each(0, 1), each(0, 1))
+  with_server(two_hosts, () => {
+    asked = place(two_hosts, each(0, 1), each(0, 1))
     (reply, sender) =
-      ask(net.listen_udp("127.0.0.9", 40_000), asked, request("0003 0004 00000006 7fff 0000"))
+      ask(caller_at("127.0.0.9:40000"), asked, request("0003 0004 00000006 7fff 0000"))
     expect sender == asked and reply.size == 56 and reply.ends_with(hex("000a 0002 7fff 0000"))
   })
 }
 
 test "callers at all four places at once are each answered from the opposite one" {
-  hosts: [Str; 2] = ["127.0.0.1", "127.0.0.2"]
-  with_two_hosts(hosts[0], hosts[1], () => {
+  with_server(two_hosts, () => {
     simulate(only: [], () => tasks.each_index(4, i => {
-      socket = listen_at(endpoint("127.0.0.1:{40_000 + i}"))
-      (reply, sender) = ask(socket, place(hosts, i / 2, i), request("0003 0004 00000006"))
-      expect sender == place(hosts, i / 2 + 1, i + 1)
+      caller = caller_at("127.0.0.1:{40_000 + i}")
+      (reply, sender) = ask(caller, place(two_hosts, i / 2, i), request("0003 0004 00000006"))
+      expect sender == place(two_hosts, i / 2 + 1, i + 1)
         and reply[20..32] == reflection(40_000 + i)[20..]
     }))
   })
 }
 
 test "two hosts have to be different IP addresses of one family, and each one host's own" {
-  scenarios.run(main, autostart: false, () => {
+  scene(() => {
     (a, b) = each(
       ("0.0.0.0", "127.0.0.2"),
       ("127.0.0.1", "127.0.0.1"),
@@ -222,8 +208,8 @@ test "two hosts have to be different IP addresses of one family, and each one ho
 }
 
 test "with two hosts, the server doesn't start unless it has all four places" {
-  scenarios.run(main, autostart: false, () => {
-    taken = place(["127.0.0.1", "127.0.0.2"], each(0, 1), each(0, 1))
+  scene(() => {
+    taken = place(two_hosts, each(0, 1), each(0, 1))
     _holder = listen_at(taken)
     result = run_command("--host 127.0.0.1 --other-host 127.0.0.2")
     expect result.exit_code == 1 and result.stdout == "" and result.stderr.contains("{taken}")
@@ -251,7 +237,7 @@ fn set_network(address: Addr, prefix_bits: Int) {
 }
 
 test "on a network of any size, just the broadcast address is refused" {
-  scenarios.run(main, autostart: false, () => {
+  scene(() => {
     prefix_bits = each(8..=32)
     (first, size) = (0x0a00_0000, 2.pow(32 - prefix_bits))
     set_network(:v4(u32(first + size / 2)), prefix_bits)
@@ -263,7 +249,7 @@ test "on a network of any size, just the broadcast address is refused" {
 }
 
 test "a broadcast address is refused however it's spelled, and IPv6 has none" {
-  scenarios.run(main, autostart: false, () => {
+  scene(() => {
     if each(true, false) {
       set_network(:v4(0x0a00_0001), 24)
       expect is_refused(
@@ -277,7 +263,7 @@ test "a broadcast address is refused however it's spelled, and IPv6 has none" {
 }
 
 test "if the system won't list its networks, only 255.255.255.255 is refused" {
-  scenarios.run(main, autostart: false, () => {
+  scene(() => {
     Sockets.interfaces.answer_next(:failed(:denied))
     host = each("255.255.255.255", "127.255.255.255", "127.0.0.2")
     expect is_refused(host) == (host == "255.255.255.255")
@@ -285,7 +271,7 @@ test "if the system won't list its networks, only 255.255.255.255 is refused" {
 }
 
 test "a server with one host may have a broadcast address" {
-  scenarios.run(main, autostart: false, () => {
+  scene(() => {
     server = start_command("--host {each("255.255.255.255", "127.255.255.255")}")
     expect becomes_true(1s, () => server.stdout().starts_with("listening"))
     expect Sockets.interfaces never called
