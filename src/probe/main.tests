@@ -3,18 +3,39 @@ import server/scenarios { run_command, start_command }
 import /share/samples { endpoint, hex }
 import /share/stun
 import /src/main as reflector
-import ./peers { Arrival, Outgoing }
+import ./peers { Arrival, Outgoing, four_places, set_own_address }
 
 with scenarios
 
 const server = "127.0.0.1:3478"
 const stranger = "127.0.0.66:666"
+const two_hosts = "--host 127.0.0.1 --other-host 127.0.0.2"
 
-fn scene(steps: fn()) { scenarios.run(main, autostart: false, steps) }
+fn scene(steps: fn()) {
+  scenarios.run(main, autostart: false, other_programs: _ => reflector.main(), steps)
+}
+
+fn start_real_server(options: Str) {
+  _ = start_command(options, program: "reflector")
+  scenarios.wait(1s)
+}
 
 // A message of this type and with no attributes, which has the request's identifier.
 fn bare(message_type: Str, request: Arrival) -> Outgoing {
   Outgoing { from: request.at, bytes: concat([hex("{message_type} 0000"), request.bytes[4..20]]) }
+}
+
+// A success whose only attribute is this OTHER-ADDRESS.
+fn naming(other: Str, request: Arrival) -> Outgoing {
+  bytes = stun.encode(:binding_success, request.id(), peers.other_address(other), false)
+  Outgoing { from: request.at, bytes }
+}
+
+// The address that the reply on this line of a record shows.
+fn shown_on(line: Str) -> Endpoint? {
+  bytes = hex(try line.cut_last(' ').1)
+  reply = stun.parse(bytes)
+  stun.decode_address(try reply.value_of(:xor_mapped_address), reply.id)
 }
 
 test "a silent server is asked three times, a second apart" {
@@ -102,7 +123,7 @@ test "a name stands for its first address" {
 // The simulated network has no interfaces, so this looks at what it's asked to do.
 test "a link-local address keeps its network interface" {
   scene(() => {
-    Datagrams.local_address.answer_next(:ip(endpoint("[fe80::9]:1"), 2))
+    set_own_address("[fe80::9]", zone: 2)
     result = run_command("fe80::1%2")
     expect result.stdout.contains("\nsent [fe80::1]:3478 ")
     expect Udp.connect.calls.map(call => "{call.args.host}") == ["fe80::1%2"]
@@ -153,17 +174,13 @@ test "a bad option exits with 2" {
 }
 
 test "the real server is asked all six questions, at the places that it names" {
-  settings: [Str] = ["--host", "127.0.0.1", "--other-host", "127.0.0.2"]
-  scenarios.run(main, autostart: false, other_programs: _ => reflector.main(), () => {
-    _ = start_command(settings.join(" "), program: "reflector")
-    scenarios.wait(1s)
-    Datagrams.local_address.answer_next(:ip(endpoint("127.0.0.9:1"), 0))
+  scene(() => {
+    start_real_server(two_hosts)
+    set_own_address("127.0.0.9")
     result = run_command("127.0.0.1 --other-port 9")
-    lines = result.stdout.lines().map(line => line.words().list())
-    expect result.exit_code == 0
-      and result.stderr == ""
-      and lines.size == 13
-      and lines[0][0] == "local"
+    lines = result.stdout.lines()
+    expect result.exit_code == 0 and result.stderr == "" and lines.size == 13
+    own = endpoint(lines[0].strip_prefix("local ") else panic("there's no `local` line"))
 
     both = "0003 0004 00000006"
     for i, (to, attributes, from) in [
@@ -175,55 +192,37 @@ test "the real server is asked all six questions, at the places that it names" {
       ("127.0.0.1:3478", "", "127.0.0.1:3478"),
     ] {
       (sent, received) = (lines[1 + 2 * i], lines[2 + 2 * i])
-      expect sent[..2] == ["sent", to] and hex(sent[2])[20..] == hex(attributes)
-      expect received[..2] == ["received", from]
-
-      bytes = hex(received[2])
-      reply = stun.parse(bytes)
-      expect stun.decode_address(try reply.value_of(:xor_mapped_address), reply.id)
-        == endpoint(lines[0][1])
+      expect hex(try sent.strip_prefix("sent {to} "))[20..] == hex(attributes)
+      expect received.starts_with("received {from} ") and shown_on(received) == own
     }
 
-    expect Set.of(lines[1..].map(words => words[2][16..40])).size == 6
-  })
-}
-
-const two_hosts = "--host 127.0.0.1 --other-host 127.0.0.2"
-
-// Runs main beside the real server, if that has settings. The system chooses the IP address `own`.
-fn with_server(settings: Str, own: Str, steps: fn()) {
-  scenarios.run(main, autostart: false, other_programs: _ => reflector.main(), () => {
-    if settings != "" { _ = start_command(settings, program: "reflector") }
-    scenarios.wait(1s)
-    Datagrams.local_address.answer_next(:ip(endpoint("{own}:1"), 0))
-    steps()
+    expect Set.of(lines[1..].map(line => line.words().list()[2][16..40])).size == 6
   })
 }
 
 test "every question is asked from the chosen port" {
-  (settings, host, own, port, questions) = each(
+  (options, host, own, port, questions) = each(
     (two_hosts, "127.0.0.1", "127.0.0.1", each(40_000, 1), 6),
     ("--host ::1", "::1", "[::1]", 65_535, 4),
     ("--host 127.0.0.2", "127.0.0.2", "127.0.0.1", each(3478, 3479), 4),
   )
-  with_server(settings, own, () => {
+  scene(() => {
+    start_real_server(options)
+    set_own_address(own)
     result = run_command("{host} --local-port {port}")
     lines = result.stdout.lines()
     expect result.exit_code == 0 and result.stderr == ""
     expect lines[..2] == ["local {own}:{port}", "reused"] and lines.size == 2 + 2 * questions
 
-    shown = lines.filter(line => line.starts_with("received ")).map(line => {
-      bytes = hex(try line.cut_last(' ').1)
-      reply = stun.parse(bytes)
-      stun.decode_address(try reply.value_of(:xor_mapped_address), reply.id)
-    })
-
+    shown = lines.filter(line => line.starts_with("received ")).map(shown_on)
     expect shown == List.filled(questions, some(endpoint("{own}:{port}")))
   })
 }
 
 test "a port that the server has is refused" {
-  with_server(two_hosts, "127.0.0.1", () => {
+  scene(() => {
+    start_real_server(two_hosts)
+    set_own_address("127.0.0.1")
     expect run_command("127.0.0.1 --local-port 3479") == scenarios.CommandResult {
       exit_code: 1,
       stderr: "probe: can't ask from port 3479: it's in use\n",
@@ -234,7 +233,8 @@ test "a port that the server has is refused" {
 }
 
 test "a port that the system won't give is refused, and no other is taken" {
-  with_server("", "127.0.0.1", () => {
+  scene(() => {
+    set_own_address("127.0.0.1")
     match each(0, 1) {
       0 => Datagrams.open.answer_next(:failed(:denied))
       else => Datagrams.bind.answer_next(:failed(:denied))
@@ -251,7 +251,8 @@ test "a port that the system won't give is refused, and no other is taken" {
 }
 
 test "its own request is no answer" {
-  with_server("", "127.0.0.1", () => {
+  scene(() => {
+    set_own_address("127.0.0.1")
     start = Clock.monotonic()
     result = run_command("127.0.0.1 --local-port 3478")
     expect result.exit_code == 1 and result.stderr == "probe: no answer came from {server}\n"
@@ -265,7 +266,7 @@ test "its own request is no answer" {
 
 test "a link-local address keeps its network interface at a chosen port" {
   scene(() => {
-    Datagrams.local_address.answer_next(:ip(endpoint("[fe80::9]:1"), 2))
+    set_own_address("[fe80::9]", zone: 2)
     _ = run_command("fe80::1%2 --local-port 5060")
     expect Datagrams.bind.calls.map(call => "{call.args.host} {call.args.port}")
       == ["fe80::9%2 5060"]
@@ -276,19 +277,6 @@ test "the help shows --local-port" {
   scene(() => {
     expect run_command("--help").stdout.contains("--local-port PORT")
   })
-}
-
-const four_places: [Str; 4] = [
-  "198.51.100.1:3478", "198.51.100.1:3479", "198.51.100.2:3478", "198.51.100.2:3479",
-]
-
-// A success whose only attribute is this OTHER-ADDRESS.
-fn naming(other: Str, request: Arrival) -> Outgoing {
-  attribute = stun.attribute(0x802c, stun.encode_plain_address(endpoint(other)))
-  Outgoing {
-    from: request.at,
-    bytes: stun.encode(:binding_success, request.id(), attribute, false),
-  }
 }
 
 test "without a second address that's believed, there are four questions" {

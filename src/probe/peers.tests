@@ -7,6 +7,22 @@ import server/scenarios { start_command }
 import /share/samples { endpoint, listen_at, send_to }
 import /share/stun
 
+// A public server's two IP addresses, each at the two default ports.
+pub const four_places: [Str; 4] = [
+  "198.51.100.1:3478", "198.51.100.1:3479", "198.51.100.2:3478", "198.51.100.2:3479",
+]
+
+// Gives the device this IP address for the next run. The simulated network doesn't choose one for a
+// socket that connects.
+pub fn set_own_address(own: Str, zone: u32 = 0) {
+  Datagrams.local_address.answer_next(:ip(endpoint("{own}:1"), zone))
+}
+
+// The attribute by which a server names its second address and port.
+pub fn other_address(other: Str) -> List<u8> {
+  stun.attribute(0x802c, stun.encode_plain_address(endpoint(other)))
+}
+
 // A request that has reached one of the peers.
 pub data Arrival { at: Endpoint, sender: Endpoint, bytes: List<u8> }
 
@@ -47,9 +63,7 @@ pub fn run_from(
   sim.set_max_delay(0ms)  // The tests compare exact times.
   endpoints = places.map(endpoint)
   listeners = endpoints.map(listen_at)
-
-  // The simulated network doesn't choose an address for a socket that connects.
-  Datagrams.local_address.answer_next(:ip(endpoint("{own}:1"), 0))
+  set_own_address(own)
 
   before = traffic()
   process = start_command(arguments)

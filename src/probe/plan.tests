@@ -1,12 +1,9 @@
 import codec
-import /share/samples { endpoint, message }
+import /share/samples { endpoint, hex, message }
+import ./peers { other_address }
 
-fn naming(other: Str) -> Text {
-  codec.hex(stun.attribute(0x802c, stun.encode_plain_address(endpoint(other))))
-}
-
-fn read_from(server: Str, attributes: Str, own: Str = "192.168.1.20:1") -> Endpoint? {
-  second_address(message("0101", attributes), endpoint(server), endpoint(own).address)
+fn read_from(server: Str, attributes: [u8], own: Str = "192.168.1.20:1") -> Endpoint? {
+  second_address(message("0101", codec.hex(attributes)), endpoint(server), endpoint(own).address)
 }
 
 const public_v4 = "198.51.100.1:3478"
@@ -21,7 +18,7 @@ test "a second address like the server's own is believed" {
     ("10.0.0.1:3478", "192.168.1.20:3479"),
     ("[fd00::1]:3478", "[fd00::2]:3479"),
   )
-  expect read_from(server, naming(other)) == endpoint(other)
+  expect read_from(server, other_address(other)) == endpoint(other)
 }
 
 test "a public server can't name an address that isn't public" {
@@ -33,7 +30,7 @@ test "a public server can't name an address that isn't public" {
     "100.64.0.1",
     "255.255.255.255",
   )
-  expect read_from(public_v4, naming("{v4}:53")) is none
+  expect read_from(public_v4, other_address("{v4}:53")) is none
 
   v6 = each(
     "::1",
@@ -43,14 +40,14 @@ test "a public server can't name an address that isn't public" {
     "64:ff9b::192.168.1.1",
     "2002:c0a8:101::1",
   )
-  expect read_from(public_v6, naming("[{v6}]:53")) is none
+  expect read_from(public_v6, other_address("[{v6}]:53")) is none
 }
 
 test "a public server can't name a public address on the device's network, unless it's there too" {
   (own, neighbor) = ("[2001:db8:1:1::20]:1", "[2001:db8:1:1::1]:53")
-  expect read_from(public_v6, naming(neighbor), own) is none
-  expect read_from("[2001:db8:1:1::2]:3478", naming(neighbor), own) == endpoint(neighbor)
-  expect read_from(public_v4, naming("203.0.113.7:53"), "203.0.113.7:1") is none
+  expect read_from(public_v6, other_address(neighbor), own) is none
+  expect read_from("[2001:db8:1:1::2]:3478", other_address(neighbor), own) == endpoint(neighbor)
+  expect read_from(public_v4, other_address("203.0.113.7:53"), "203.0.113.7:1") is none
 }
 
 test "a second address has to be another host's, at another port, in the same family and scope" {
@@ -68,11 +65,11 @@ test "a second address has to be another host's, at another port, in the same fa
     ("[fd00::1]:3478", "[::]:3479"),
     ("[fd00::1]:3478", "[ff02::1]:3479"),
   )
-  expect read_from(server, naming(other)) is none
+  expect read_from(server, other_address(other)) is none
 }
 
 test "only the first OTHER-ADDRESS counts, and only if it's well formed" {
-  expect read_from(public_v4, "") is none
+  expect read_from(public_v4, []) is none
   first = each(
     "802c 0000",
     "802c 0004 00010d97",
@@ -81,5 +78,5 @@ test "only the first OTHER-ADDRESS counts, and only if it's well formed" {
     "802c 0008 00030d97 c6336402",
     "802c 000c 00010d97 c6336402 00000000",
   )
-  expect read_from(public_v4, "{first} {naming("198.51.100.2:3479")}") is none
+  expect read_from(public_v4, hex(first) + other_address("198.51.100.2:3479")) is none
 }

@@ -5,9 +5,13 @@ import /share/samples { endpoint }
 import /src/binding { Places }
 import /src/explain/main as explain
 import ./main as probe
-import ./peers { Arrival, Outgoing }
+import ./peers { Arrival, Outgoing, four_places }
 
 with scenarios
+
+fn scene(steps: fn()) {
+  scenarios.run(probe.main, autostart: false, other_programs: _ => explain.main(), steps)
+}
 
 table Kind | title: Str {
   cone     | "endpoint-independent"
@@ -22,10 +26,6 @@ fn Kind.is_same(self, a: Endpoint, b: Endpoint) -> Bool {
     :per_port => a == b
   }
 }
-
-const places: [Str; 4] = [
-  "198.51.100.1:3478", "198.51.100.1:3479", "198.51.100.2:3478", "198.51.100.2:3479",
-]
 
 // For each of its public ports, a router keeps the places that it has sent to from there.
 type Router {
@@ -50,7 +50,7 @@ fn Router.exchange(edit self, request: Arrival) -> List<Outgoing> {
   mapping = found else (@mappings.size - 1)
   @mappings[mapping].push(asked)
 
-  other = places.map(endpoint)
+  other = four_places.map(endpoint)
       .first_where(each => each.address != asked.address and each.port != asked.port)
     else panic("it has four")
   seen_as = endpoint("203.0.113.7:{@first_port + mapping}")
@@ -66,6 +66,12 @@ fn Router.exchange(edit self, request: Arrival) -> List<Outgoing> {
   []
 }
 
+fn explanation_of(record: [Text]) -> Text {
+  explained = run_command("", input: record.join("\n"), program: "explain")
+  expect explained.exit_code == 0 and not explained.stdout.contains("Ignored")
+  explained.stdout
+}
+
 table filtering(kind: Kind) -> (Str, Str, Str, Str?) {
   :cone     => ("endpoint-independent", "no", "no", none)
   :per_host => ("undetermined", "no", "undetermined", "1 request")
@@ -73,17 +79,16 @@ table filtering(kind: Kind) -> (Str, Str, Str, Str?) {
 }
 
 test "the mapping of all nine kinds of router is named, and as much of filtering as can be" {
-  scenarios.run(probe.main, autostart: false, other_programs: _ => explain.main(), () => {
+  scene(() => {
     var router = Router {
       maps_by: each(Kind.all),
       filters_by: each(Kind.all),
       minds_stopped: each(false, true),
     }
 
-    run = peers.run("198.51.100.1", places, request => router.exchange(request))
-    explained = run_command("", input: run.lines.join("\n"), program: "explain")
-    report = explained.stdout
-    expect run.exit_code == 0 and explained.exit_code == 0 and not report.contains("Ignored")
+    run = peers.run("198.51.100.1", four_places, request => router.exchange(request))
+    expect run.exit_code == 0
+    report = explanation_of(run.lines)
     expect report.contains("Translation: yes\n")
     expect report.contains(
       "Mapping (the public address that a server sees): {router.maps_by.title}\n"
@@ -103,20 +108,14 @@ test "the mapping of all nine kinds of router is named, and as much of filtering
 // Runs `probe --local-port 5060` on a device behind the router, and returns the record.
 fn Router.probe_from_5060(edit self) -> List<Text> {
   arguments = "198.51.100.1 --local-port 5060"
-  run = peers.run_from("192.168.1.20", arguments, places, request => @exchange(request))
+  run = peers.run_from("192.168.1.20", arguments, four_places, request => @exchange(request))
   expect run.exit_code == 0
   expect run.arrivals.all(each => each.sender == endpoint("192.168.1.20:5060"))
   run.lines
 }
 
-fn explanation_of(record: [Text]) -> Text {
-  explained = run_command("", input: record.join("\n"), program: "explain")
-  expect explained.exit_code == 0 and not explained.stdout.contains("Ignored")
-  explained.stdout
-}
-
 test "what a router does with a chosen port is explained" {
-  scenarios.run(probe.main, autostart: false, other_programs: _ => explain.main(), () => {
+  scene(() => {
     var router = Router { maps_by: :cone, filters_by: each(Kind.all), first_port: 15_060 }
     record = router.probe_from_5060()
     expect explanation_of(record).starts_with("""
@@ -133,7 +132,7 @@ test "what a router does with a chosen port is explained" {
 }
 
 test "a router that remembers the last run from a port isn't taken for a more open one" {
-  scenarios.run(probe.main, autostart: false, other_programs: _ => explain.main(), () => {
+  scene(() => {
     var router = Router {
       maps_by: each(Kind.all),
       filters_by: each(Kind.all),
@@ -159,10 +158,15 @@ test "a router that remembers the last run from a port isn't taken for a more op
 }
 
 test "a router that takes a new port for a place that it stopped has its own mapping named" {
-  scenarios.run(probe.main, autostart: false, other_programs: _ => explain.main(), () => {
+  scene(() => {
     (maps_by, public) = each((Kind.cone, "203.0.113.7:62001"), (Kind.per_host, "varies"))
     var router = Router { maps_by, filters_by: :per_port, first_port: 62_001, minds_stopped: true }
-    run = peers.run_from("192.168.1.20", "198.51.100.1", places, asked => router.exchange(asked))
+    run = peers.run_from(
+      "192.168.1.20",
+      "198.51.100.1",
+      four_places,
+      asked => router.exchange(asked),
+    )
     report = explanation_of(run.lines)
     expect report.contains("that a server sees): {maps_by.title}\n")
     expect report.starts_with("Public address: {public}\n")
