@@ -1,6 +1,6 @@
 // These tests run the real main on a simulated machine.
 import server/scenarios { CommandResult, run_command, write_file }
-import ./script { exchange, public, received, sent, server }
+import ./script { exchange, own_ipv4, own_ipv6, public, received, sent, server }
 
 with scenarios
 
@@ -42,7 +42,6 @@ test "a bad line or a missing file is an error, and nothing is explained" {
   })
 }
 
-const own_ipv6 = "[2001:db8:1:1::20]:40000"
 const through_nat64 = "[64:ff9b::c633:6401]:3478"
 
 fn run_on(lines: [Text]) -> CommandResult { run_command("", input: lines.join("\n")) }
@@ -77,15 +76,14 @@ test "a reply through NAT64 is explained if it's the only route" {
 test "a reply from a carrier's network isn't compared with one from the Internet" {
   scenarios.run(main, autostart: false, () => {
     (near, far) = (exchange(1, "100.64.0.9:3478", "100.64.1.20:5000"), exchange(2, server, public))
-    expect run_on(["local 192.168.1.20:40000", each("{near}\n{far}", "{far}\n{near}")])
-      == refused_at_line_5
+    expect run_on(["local {own_ipv4}", each("{near}\n{far}", "{far}\n{near}")]) == refused_at_line_5
   })
 }
 
 const sample: [u8] = embed "../../examples/replies.txt"
 
 fn run_sample_with(local_line: Str) -> CommandResult {
-  run_command("", input: sample.utf8_lossy().replace("local 192.168.1.20:40000", local_line))
+  run_command("", input: sample.utf8_lossy().replace("local {own_ipv4}", local_line))
 }
 
 test "a dual-stack socket's IPv4 record is explained" {

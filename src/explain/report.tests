@@ -1,4 +1,6 @@
-import ./script { exchange, load, other_port, public, received, sent, server }
+import ./script {
+  exchange, home_server, load, other_port, own_ipv4, own_ipv6, public, received, sent, server,
+}
 
 test "an empty file leaves everything undetermined" {
   expect explain(load([])) == """
@@ -26,7 +28,7 @@ test "a `local` line that no datagram could come from doesn't show translation" 
 
 test "a router with a public address for each port is explained" {
   record = load([
-    "local 192.168.1.20:40000",
+    "local {own_ipv4}",
     exchange(1, server, public),
     exchange(2, other_port, "203.0.113.7:5"),
     exchange(3, server, public),
@@ -120,10 +122,10 @@ test "a port that may have been used before leaves filtering undetermined, and n
     received(1, "198.51.100.2:3479", public),
     exchange(2, "198.51.100.2:3478", public),
   ].join("\n")
-  (before, filtering) = explain(load([at_home, "", replies])).cut_text("Filtering")
+  (before, filtering) = explain(load(["local {own_ipv4}", "", replies])).cut_text("Filtering")
   expect before.contains("sees): endpoint-independent\n")
   expect (try filtering).contains("let in): endpoint-independent\n")
-  expect explain(load([at_home, "reused", replies])) == before + """
+  expect explain(load(["local {own_ipv4}", "reused", replies])) == before + """
     Filtering (whose datagrams are let in): undetermined
       Depends on the sender's port: undetermined
       Depends on the sender's IP address: undetermined
@@ -139,10 +141,6 @@ test "silence still suggests filtering if the port may have been used before" {
   expect text.contains("suggests filtering") and text == explain(load(["", replies]))
 }
 
-const at_home = "local 192.168.1.20:40000"
-const home_server = "203.0.113.7:3478"  // It's reached by the router's public address.
-const own_ipv6 = "[2001:db8:1:1::20]:40000"
-
 fn ignored_as_inside(line: Int) -> Text {
   "Ignored line {line}: the server may be on this side of the router.\n"
 }
@@ -152,12 +150,13 @@ test "a server that's asked by the router's public address settles nothing" {
     exchange(1, home_server, "192.168.1.1:40000"),
     "{sent(1, home_server, change_port)}\n{received(1, "203.0.113.7:3479", public)}",
   )
-  expect explain(load([at_home, replies])) == explain(load([at_home])) + ignored_as_inside(3)
+  expect explain(load(["local {own_ipv4}", replies]))
+    == explain(load(["local {own_ipv4}"])) + ignored_as_inside(3)
 }
 
 test "a server at home isn't compared with one outside" {
   record = load([
-    at_home,
+    "local {own_ipv4}",
     exchange(1, server, public),
     exchange(2, home_server, "192.168.1.1:40000"),
     exchange(3, server, public),
@@ -200,8 +199,11 @@ test "a server on the next IPv6 network is believed" {
 
 test "a router on a test bench is described" {
   seen = "10.0.0.2:5000"
-  text =
-    explain(load([at_home, exchange(1, "10.0.0.9:3478", seen), exchange(2, "10.0.0.9:3479", seen)]))
+  text = explain(load([
+    "local {own_ipv4}",
+    exchange(1, "10.0.0.9:3478", seen),
+    exchange(2, "10.0.0.9:3479", seen),
+  ]))
   expect text.starts_with("Public address: {seen}\nTranslation: yes\n")
   expect text.contains("server's port: no\n") and not text.contains("Ignored")
 }

@@ -1,6 +1,8 @@
 import codec
 import /share/samples { endpoint, message, rfc_reply, rfc_request }
-import ./script { exchange, load, other_host, other_port, public, received, sent, server }
+import ./script {
+  exchange, home_server, load, other_host, other_port, own_ipv4, public, received, sent, server,
+}
 
 // Returns why the last line, which has the only reply, was ignored.
 fn reason_for(lines: [Text]) -> Text {
@@ -74,9 +76,8 @@ test "a public server that shows a private address, or one on its own network, i
 }
 
 test "it's the server that was asked that has to be outside, whichever one replies" {
-  at_home = "203.0.113.7:3478"
-  expect reason_for([sent(1, at_home), received(1, server, public)]).contains("this side")
-  expect load([sent(1, server), received(1, at_home, public)]).replies.size == 1
+  expect reason_for([sent(1, home_server), received(1, server, public)]).contains("this side")
+  expect load([sent(1, server), received(1, home_server, public)]).replies.size == 1
 }
 
 test "a server that may be inside the router isn't believed" {
@@ -149,7 +150,7 @@ test "an ignored reply is on no route" {
     exchange(2, "10.0.0.9:3478", "10.0.0.9:5000"),
     received(2, server, "[2001:db8:1::20]:40000"),
   )
-  result = load(["local 192.168.1.20:40000", each("{usable}\n{ignored}", "{ignored}\n{usable}")])
+  result = load(["local {own_ipv4}", each("{usable}\n{ignored}", "{ignored}\n{usable}")])
   expect result.replies.map(reply => reply.seen_as) == [endpoint(public)]
   expect result.ignored.size == 1
 }

@@ -8,6 +8,11 @@ pub const server = "198.51.100.1:3478"
 pub const other_port = "198.51.100.1:3479"
 pub const other_host = "198.51.100.2:3478"
 pub const public = "203.0.113.7:62001"
+pub const home_server = "203.0.113.7:3478"  // It's reached by the router's public address.
+
+// The device's own addresses.
+pub const own_ipv4 = "192.168.1.20:40000"
+pub const own_ipv6 = "[2001:db8:1:1::20]:40000"
 
 fn id_of(number: u8) -> stun.TransactionId { [number; 12] }
 
