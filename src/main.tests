@@ -85,6 +85,21 @@ test "junk gets no reply, and the server carries on" {
   })
 }
 
+const cookie_and_id = "2112a442 0102030405060708090a0b0c"
+
+test "an unknown required attribute is named even if it follows MESSAGE-INTEGRITY" {
+  with_server(one_host, () => {
+    datagram = hex("0001001c {cookie_and_id} 00080014 {"00".repeat(20)} 00260000")
+    reply = hex("""
+      01110024 {cookie_and_id}
+      00090015 00000414 556e6b6e 6f776e20 41747472 69627574 65000000
+      000a0002 00260000
+      """)
+    server = endpoint("127.0.0.1:3478")
+    expect ask(caller_at("127.0.0.1:40000"), server, datagram) == (reply, server)
+  })
+}
+
 test "callers that ask at once are each told their own address" {
   with_server(one_host, () => {
     // Two callers are at each port, and one of each two wants its reply from the other.
@@ -173,6 +188,20 @@ test "with two hosts, an error leaves from where its request was sent" {
     (reply, sender) =
       ask(caller_at("127.0.0.9:40000"), asked, request("0003 0004 00000006 7fff 0000"))
     expect sender == asked and reply.size == 56 and reply.ends_with(hex("000a 0002 7fff 0000"))
+  })
+}
+
+test "with two hosts, a second CHANGE-REQUEST doesn't count, even if it's of the wrong size" {
+  with_server(two_hosts, () => {
+    datagram = hex("0001000c {cookie_and_id} 00030004 00000004 00030000")
+    reply = hex("""
+      01010024 {cookie_and_id}
+      00200008 0001bd52 5e12a44b
+      802b0008 00010d96 7f000002
+      802c0008 00010d97 7f000002
+      """)
+    expect ask(caller_at("127.0.0.9:40000"), endpoint("127.0.0.1:3478"), datagram)
+      == (reply, endpoint("127.0.0.2:3478"))
   })
 }
 

@@ -138,6 +138,17 @@ test "a `local` line that counts as unknown can still only come once, before any
   })
 }
 
+test "a line of the other family is refused for its other mistake, if it has one" {
+  scenarios.run(main, autostart: false, () => {
+    (line, reason) = each(
+      ("local [2001:db8:1:1::20]:40000", "`local` can only come once, before any datagram"),
+      ("sent [2001:db8:9::1]:3478 xyz", "the datagram isn't in hex"),
+    )
+    expect run_on([sent(1, server), line])
+      == CommandResult { exit_code: 1, stderr: "explain: line 2: {reason}\n" }
+  })
+}
+
 fn refused_for_cr(line: Int) -> CommandResult {
   CommandResult { exit_code: 1, stderr: "explain: line {line}: lines have to end in LF or CR LF\n" }
 }

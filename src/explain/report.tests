@@ -73,6 +73,25 @@ test "an undetermined mapping says what's missing" {
   expect explain(load([first, changed, exchange(3, server, public)])).contains("No router behaves")
 }
 
+test "a reply still counts if its identifier only goes to another server afterwards" {
+  record = load(["local {own_ipv4}", exchange(1, server, public), exchange(1, other_port, public)])
+  expect explain(record) == """
+    Public address: 203.0.113.7:62001
+    Translation: yes
+      The device's own address is 192.168.1.20:40000.
+    Mapping (the public address that a server sees): undetermined
+      Depends on the server's port: undetermined
+      Depends on the server's IP address: undetermined
+      To learn more, ask a server at one port, then at the other, and then at the first.
+    Filtering (whose datagrams are let in): undetermined
+      Depends on the sender's port: undetermined
+      Depends on the sender's IP address: undetermined
+      To learn more, ask for a reply from a port before you send anything to it.
+    Ignored line 5: its transaction identifier was sent to more than one server.
+
+    """
+}
+
 const change_port = "0003 0004 00000002"
 
 test "a reply from the other port is explained" {
@@ -178,6 +197,13 @@ test "a server at home isn't compared with one outside" {
     Ignored line 9: the server may be on this side of the router.
 
     """
+}
+
+test "a sender inside the router still counts as let in" {
+  text =
+    explain(load(["local {own_ipv4}", sent(1, server), received(1, "192.168.1.1:3478", public)]))
+  expect text.contains("are let in): endpoint-independent\n") and not text.contains("Ignored")
+  expect text.contains(": 192.168.1.1:3478 was let in before it was contacted (line 3).\n")
 }
 
 // The host's other port replies, and shows the device's own address.

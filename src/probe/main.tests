@@ -293,6 +293,33 @@ test "without a second address that's believed, there are four questions" {
   })
 }
 
+test "a public server's second address is asked, unless it's on the device's IPv6 network" {
+  scene(() => {
+    (first, second_port) = ("[2001:db8:9::1]:3478", "[2001:db8:9::1]:3479")
+    (neighbor, elsewhere) = ("[2001:db8:1:1::5]:3478", "[2001:db8:1:2::5]:3478")
+    four: List<Str> = [first, first, second_port, first]
+    six: List<Str> = [first, first, elsewhere, second_port, elsewhere, first]
+    (other, asked) = each(("[2001:db8:1:1::5]:3479", four), ("[2001:db8:1:2::5]:3479", six))
+    places = [first, second_port, neighbor, elsewhere]
+    run = peers.run_from("[2001:db8:1:1::20]", "2001:db8:9::1", places, request => [
+      naming(other, request),
+    ])
+    expect run.exit_code == 0 and run.arrivals.map(each => each.at) == asked.map(endpoint)
+  })
+}
+
+test "a success with the identifier is an answer, whoever sent it" {
+  scene(() => {
+    (second_port, sender) = ("127.0.0.1:3479", "127.0.0.66:6666")
+    run = peers.run("127.0.0.1", [server, second_port, sender], request => [
+      Outgoing { ..bare("0101", request), from: endpoint(sender) },
+    ])
+    expect run.exit_code == 0
+    expect run.outline()
+      == [server, server, second_port, server].flat_map(to => ["sent {to}", "received {sender}"])
+  })
+}
+
 test "the ports come from the options, and an error only ends its own question after the first" {
   scene(() => {
     var is_first = true

@@ -177,3 +177,32 @@ test "a router that takes a new port for a place that it stopped has its own map
     expect run.exit_code == 0 and sent.size == 10 and not sent.has("sent 198.51.100.2:3479")
   })
 }
+
+test "a second address that's dead suggests filtering, even if the router lets everyone in" {
+  scene(() => {
+    dead = endpoint("198.51.100.2:3479").address
+    var router = Router { maps_by: :cone, filters_by: :cone, first_port: 62_001 }
+    run = peers.run_from("192.168.1.20", "198.51.100.1", four_places, request => {
+      if request.at.address == dead { return [] }
+      router.exchange(request).filter(reply => reply.from.address != dead)
+    })
+
+    expect run.exit_code == 0
+    expect run.lines.count(line => line.starts_with("sent ")) == 12
+    expect run.lines.count(line => line.starts_with("received ")) == 3
+
+    report = explanation_of(run.lines)
+    expect report.starts_with("Public address: 203.0.113.7:62001\n")
+    expect report.contains(
+      "that a server sees): undetermined\n  Depends on the server's port: no\n"
+    )
+    expect report.ends_with("""
+      Filtering (whose datagrams are let in): undetermined
+        Depends on the sender's port: undetermined
+        Depends on the sender's IP address: undetermined
+        1 request for a reply from another port or address got none.
+        That suggests filtering, but a lost datagram would look the same.
+
+      """)
+  })
+}
