@@ -11,6 +11,7 @@ import sockets
 import tasks
 import /share/addresses
 import /share/rfc
+import /share/udp { max_datagram_size }
 import ./binding { Places }
 
 // Only `answer` replies, and the limits in package.stet allow no other way to send.
@@ -21,9 +22,6 @@ claim never uses serve except [serve_all]
 // No socket offers to share its place, even for a moment, as one from `Udp.listen` would.
 claim never uses Udp.listen except [Datagrams.bind]
 claim before Datagrams.set_option(_, option, _) { option is not :reuse_port | :reuse_address }
-
-// UDP can't carry more, so no request is dropped for its size.
-const max_datagram_size = 65_535
 
 // This is room for a burst of requests. The system may give less.
 const receive_buffer_size = 1 << 20
@@ -112,6 +110,7 @@ fn serve(server: Server, number: Size) {
   // Only the system can end this, and no datagram can.
   claim last Datagrams.receive returned outcome and outcome is :failed(_) | :canceled | :malformed
 
+  // Receiving is twice as fast if the list has room for more than the limit (see `Udp.receive`).
   var datagram = List<u8>()
   datagram.reserve(max_datagram_size + 1)
   loop {
@@ -208,11 +207,13 @@ fn serve_all(server: Server) {
 fn listen(host: net.Host, port: net.Port) -> net.Socket {
   numeric: net.Host = if host == "localhost" { "127.0.0.1" } else { host }
   is_ipv4 = addr.parse(numeric)?.unmapped() is some(:v4(_))  // An address with a zone isn't.
-  socket = match Datagrams.open(if is_ipv4 { :ipv4 } else { :ipv6 }) {
-    :ok(opened) => opened
-    :failed(reason) => fail listen_error(reason).error(host, port)
+  family: sockets.Family = if is_ipv4 { :ipv4 } else { :ipv6 }
+  udp.open_unshared(family, numeric, port, socket => prepare(socket, port)) catch udp.Refused(e) {
+    fail listen_error(e.reason).error(host, port)
   }
+}
 
+fn prepare(socket: net.Socket, port: net.Port) {
   _ = Datagrams.set_option(socket, :receive_buffer, :number(receive_buffer_size))
 
   // On a machine with several addresses, the system might send a reply from the wrong one. So each
@@ -220,12 +221,6 @@ fn listen(host: net.Host, port: net.Port) -> net.Socket {
   if Datagrams.set_option(socket, :packet_info, :on) is :failed(reason) {
     fail error.other("can't learn where requests to port {port} are sent: {reason}")
   }
-
-  if Datagrams.bind(socket, numeric, port) is :failed(reason) {
-    fail listen_error(reason).error(host, port)
-  }
-
-  socket
 }
 
 table listen_error(reason: sockets.SocketError) -> net.ListenError {

@@ -7,9 +7,7 @@ import io
 import net
 import sockets
 import tasks
-
-// UDP can't carry more, so no datagram is dropped for its size.
-const max_datagram_size = 65_535
+import /share/udp { max_datagram_size }
 
 // The record has this for a forged datagram whose sender has no address.
 const nobody = Endpoint { address: :v6(0, 0), port: 0 }
@@ -55,7 +53,7 @@ pub fn Recorder.open(server: net.Host, port: net.Port, local_port: net.Port?) ->
   (chosen, zone) = address_of(route)
   Udp.close(route)  // The system may have given it the very port that's wanted.
 
-  socket = open_unshared(chosen.address, zone, local_port else 0)
+  socket = bind(chosen.address, zone, local_port else 0)
   (local, _) = address_of(socket)
   io.write_stdout("local {local}\n")
 
@@ -64,18 +62,11 @@ pub fn Recorder.open(server: net.Host, port: net.Port, local_port: net.Port?) ->
   Recorder { socket, local, zone }
 }
 
-// `net.listen_udp` would let another program join the port, and take some of its datagrams.
-fn open_unshared(address: Addr, zone: u32, port: net.Port) -> net.Socket {
-  socket = match Datagrams.open(if address is :v4(_) { :ipv4 } else { :ipv6 }) {
-    :ok(opened) => opened
-    :failed(reason) => fail port_refused(port, reason)
+fn bind(address: Addr, zone: u32, port: net.Port) -> net.Socket {
+  family: sockets.Family = if address is :v4(_) { :ipv4 } else { :ipv6 }
+  udp.open_unshared(family, host_of(address, zone), port, _ => {}) catch e {
+    fail port_refused(port, e.reason)
   }
-
-  if Datagrams.bind(socket, host_of(address, zone), port) is :failed(reason) {
-    fail port_refused(port, reason)
-  }
-
-  socket
 }
 
 fn port_refused(port: net.Port, reason: sockets.SocketError) -> error.Error {
