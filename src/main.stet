@@ -9,10 +9,11 @@ import net
 import serving
 import sockets
 import tasks
-import /share/addresses
 import /share/rfc
 import /share/udp { max_datagram_size }
 import ./binding { Places }
+import ./hosts { Host, address_pair, refuse_broadcast }
+import ./options { Options }
 
 // Only `answer` replies, and the limits in package.stet allow no other way to send.
 claim never uses Udp.reply except [answer]
@@ -25,45 +26,6 @@ claim before Datagrams.set_option(_, option, _) { option is not :reuse_port | :r
 
 // This is room for a burst of requests. The system may give less.
 const receive_buffer_size = 1 << 20
-
-// Answers STUN binding requests over UDP, on two ports of one or two IP addresses.
-data Options is cli.Cli {
-  host: net.Host,  // the address to listen on: 0.0.0.0 for all of IPv4, or :: for IPv6 too
-  other_host: net.Host?,  // a second IP address to listen on, if --host is an exact one
-  port: net.Port = 3478,  // the port that callers ask first
-  other_port: net.Port = 3479,  // the second port
-}
-  where port != other_port, "--port and --other-port have to differ",
-    port != 0 and other_port != 0, "callers have to know the ports, so neither can be 0",
-    other_host is none or address_pair(host, other_host) is not none,
-    "--host and --other-host have to be different IP addresses of one family, and neither a wildcard nor multicast"
-
-// Returns none unless a reply could come from either host, and could truly say which.
-fn address_pair(host: Str, other_host: net.Host?) -> [Addr; 2]? {
-  first = (try addr.parse_with_zone(host)).0.unmapped()
-  second = (try addr.parse_with_zone(try other_host)).0.unmapped()
-  if first == second or not addresses.is_same_family(first, second) { return none }
-  if addresses.is_unicast(first) and addresses.is_unicast(second) { [first, second] } else { none }
-}
-
-// The system lets a socket be bound to a broadcast address, but sends its datagrams from another.
-fn refuse_broadcast(hosts: [net.Host]) {
-  interfaces = if Sockets.interfaces() is :ok(listed) { listed } else { [] }
-  for host in hosts {
-    if addr.parse_with_zone(host) is some((address, _))
-        and is_broadcast(address.unmapped(), interfaces) {
-      fail error.other("{host} is a broadcast address, so no reply can come from it")
-    }
-  }
-}
-
-fn is_broadcast(address: Addr, interfaces: [sockets.InterfaceAddress]) -> Bool {
-  address == :v4(0xffff_ffff) or interfaces.any(each => {
-    // IPv6 has no broadcast, and nor has a network of one or two addresses (RFC 3021).
-    has_broadcast = each.address is :v4(_) and each.prefix_bits <= 30
-    has_broadcast and addr.Net.new(each.address, each.prefix_bits)?.last() == address
-  })
-}
 
 // Sockets 0 and 1 are at --host, and 2 and 3 at --other-host. The odd ones are at --other-port.
 type Server {
@@ -204,12 +166,14 @@ fn serve_all(server: Server) {
   })
 }
 
-fn listen(host: net.Host, port: net.Port) -> net.Socket {
-  numeric: net.Host = if host == "localhost" { "127.0.0.1" } else { host }
-  is_ipv4 = addr.parse(numeric)?.unmapped() is some(:v4(_))  // An address with a zone isn't.
-  family: sockets.Family = if is_ipv4 { :ipv4 } else { :ipv6 }
-  udp.open_unshared(family, numeric, port, socket => prepare(socket, port)) catch udp.Refused(e) {
-    fail listen_error(e.reason).error(host, port)
+fn listen(host: Host, port: net.Port) -> net.Socket {
+  udp.open_unshared(
+    host.family,
+    host.numeric,
+    port,
+    socket => prepare(socket, port),
+  ) catch udp.Refused(refused) {
+    fail listen_error(refused.reason).error(host.name, port)
   }
 }
 
@@ -266,7 +230,8 @@ spec fn Server.is_set_up_by(self, options: Options) -> Bool {
 fn Server.open(options: Options) -> Server {
   claim if succeeds { result.is_set_up_by(options) }
 
-  Options { host, other_host, port, other_port } = options
+  (host, other_host) = (Host(options.host), options.other_host.map(name => Host(name)))
+  Options { port, other_port, .. } = options
   if other_host is some(other) { refuse_broadcast([host, other]) }
 
   var opened: List<net.Socket> = [listen(host, port), listen(host, other_port)]
@@ -276,7 +241,8 @@ fn Server.open(options: Options) -> Server {
   }
 
   ports = [u16(port.number()), u16(other_port.number())]
-  Server { sockets: opened, hosts: address_pair(host, other_host), ports }
+  pair = if other_host is some(other) { address_pair(host, other) } else { none }
+  Server { sockets: opened, hosts: pair, ports }
 }
 
 fn main() -> u8 {
