@@ -4,6 +4,7 @@ import error
 import net
 import sockets
 import /share/addresses
+import ./place { Pair }
 
 pub data Host {
   name: net.Host,          // as the user wrote it
@@ -25,10 +26,11 @@ pub fn Host.new(name: net.Host) -> Host {
 }
 
 // Returns none unless a reply could come from either host, and could truly say which.
-pub fn address_pair(host: Host, other_host: Host) -> [Addr; 2]? {
+pub fn address_pair(host: Host, other_host: Host) -> Pair<Addr>? {
   (first, other) = (try host.address, try other_host.address)
   if first == other or not addresses.is_same_family(first, other) { return none }
-  if addresses.is_unicast(first) and addresses.is_unicast(other) { [first, other] } else { none }
+  if not addresses.is_unicast(first) or not addresses.is_unicast(other) { return none }
+  Pair { first, other }
 }
 
 // The system lets a socket be bound to a broadcast address, but sends its datagrams from another.

@@ -14,6 +14,7 @@ import /share/udp { max_datagram_size }
 import ./binding { Places }
 import ./hosts { Host, address_pair, refuse_broadcast }
 import ./options { Options }
+import ./place { Pair, Place, Which }
 
 // Only `answer` replies, and the limits in package.stet allow no other way to send.
 claim never uses Udp.reply except [answer]
@@ -27,43 +28,57 @@ claim before Datagrams.set_option(_, option, _) { option is not :reuse_port | :r
 // This is room for a burst of requests. The system may give less.
 const receive_buffer_size = 1 << 20
 
-// Sockets 0 and 1 are at --host, and 2 and 3 at --other-host. The odd ones are at --other-port.
 type Server {
-  sockets: List<net.Socket>,
-  hosts: [Addr; 2]?,  // This is none if there's no second host.
-  ports: [u16; 2],
-} where sockets.size == if hosts is none { 2 } else { 4 }
+  at_host: Pair<net.Socket>,         // a socket for each port
+  at_other_host: Pair<net.Socket>?,  // the same, if there's a second host
+  addresses: Pair<Addr>?,            // only known if there's a second host
+  ports: Pair<u16>,
+} where (at_other_host is none) == (addresses is none)
 
-fn Server.places(self, asked: Size) -> Places? {
-  require asked < @sockets.size
+fn Server.has(self, place: Place) -> Bool { place.host is :first or @at_other_host is not none }
 
-  hosts = try @hosts
-  (host, port) = (asked / 2, asked % 2)
+fn Server.places(self) -> List<Place> {
+  Which.all.flat_map(host => Which.all.map(port => Place { host, port })).filter(each => @has(each))
+}
+
+fn Server.socket(self, place: Place) -> read net.Socket {
+  require @has(place)
+
+  if place.host is :other and @at_other_host is some(pair) { return pair.get(place.port) }
+  @at_host.get(place.port)
+}
+
+// What `binding.respond` has to know of a server with two hosts, for a request to this place.
+fn Server.seen_from(self, asked: Place) -> Places? {
+  (addresses, other) = (try @addresses, asked.opposite())
   Places {
-    asked: Endpoint { address: hosts[host], port: @ports[port] },
-    other: Endpoint { address: hosts[1 - host], port: @ports[1 - port] },
+    asked: Endpoint { address: addresses.get(asked.host), port: @ports.get(asked.port) },
+    other: Endpoint { address: addresses.get(other.host), port: @ports.get(other.port) },
   }
 }
 
-// Where the socket with this number is. Main's claim holds the sockets to that.
-spec fn Server.endpoint(self, number: Int) -> Endpoint? {
-  Endpoint { address: try (try @hosts).get(number / 2), port: try @ports.get(number % 2) }
+// Where this place's socket is. Main's claim holds the sockets to that.
+spec fn Server.endpoint(self, place: Place) -> Endpoint? {
+  addresses = try @addresses
+  Endpoint {
+    address: if place.host is :first { addresses.first } else { addresses.other },
+    port: if place.port is :first { @ports.first } else { @ports.other },
+  }
 }
 
-// Answers what arrives at the socket with this number. Returns when it's canceled, or if that
-// fails.
-fn serve(server: Server, number: Size) {
-  require number < server.sockets.size
+// Answers what arrives at this place. Returns when it's canceled, or if receiving fails.
+fn serve(server: Server, place: Place) {
+  require server.has(place)
 
   // Each datagram is received whole, and is answered before the next is received.
   claim before Datagrams.receive(from, into, limit) {
-    identical(from, server.sockets[number]) and into.is_empty() and limit >= 65_535
+    identical(from, server.socket(place)) and into.is_empty() and limit >= 65_535
   }
 
   claim answer.calls.size == Datagrams.receive.calls.count(call => call.result is some(:ok(_)))
   claim before answer(its_server, asked, received, bytes) {
     identical(its_server, server)
-      and asked == number
+      and asked == place
       and last Datagrams.receive(_, into, _) returned :ok(latest)
       and latest == received
       and into == bytes
@@ -77,8 +92,8 @@ fn serve(server: Server, number: Size) {
   datagram.reserve(max_datagram_size + 1)
   loop {
     datagram.clear()
-    match Datagrams.receive(server.sockets[number], edit datagram, max_datagram_size) {
-      :ok(received) => answer(server, number, received, datagram)
+    match Datagrams.receive(server.socket(place), edit datagram, max_datagram_size) {
+      :ok(received) => answer(server, place, received, datagram)
       :timed_out => {}
       :failed(reason) => return Log.line("reflector: can't receive: {reason}")
       :canceled | :malformed => return
@@ -90,36 +105,47 @@ spec fn is_success(reply: [u8]) -> Bool { rfc.word(reply, 0) == 0x0101 }
 
 // A reply is due from the other host or port just when it's a success, and the request asked for
 // that.
-spec fn due_from(asked: Int, request: [u8], reply: [u8]) -> Int {
-  is_other_host = (asked >= 2) != (is_success(reply) and rfc.wants_other_address(request))
-  is_other_port = (asked % 2 == 1) != (is_success(reply) and rfc.wants_other_port(request))
-  (if is_other_host { 2 } else { 0 }) + (if is_other_port { 1 } else { 0 })
+spec fn due_from(asked: Place, request: [u8], reply: [u8]) -> Place {
+  is_first_host = (asked.host is :first) != (is_success(reply) and rfc.wants_other_address(request))
+  is_first_port = (asked.port is :first) != (is_success(reply) and rfc.wants_other_port(request))
+  Place {
+    host: if is_first_host { :first } else { :other },
+    port: if is_first_port { :first } else { :other },
+  }
+}
+
+// The place that has neither this one's host nor its port.
+spec fn across_from(asked: Place) -> Place {
+  Place {
+    host: if asked.host is :first { :other } else { :first },
+    port: if asked.port is :first { :other } else { :first },
+  }
 }
 
 // Whether this is the reply for the sender's address, from the socket that it's due from. With two
-// hosts, a success has to say where that socket is, and where the one opposite `asked` is.
+// hosts, a success has to say where that socket is, and where the one across from `asked` is.
 spec fn Server.may_send(
   self,
-  asked: Size,
+  asked: Place,
   request: [u8],
   from: net.Socket,
   to: net.Peer,
   reply: [u8],
 ) -> Bool {
-  number = due_from(asked, request, reply)
+  origin = due_from(asked, request, reply)
   to.endpoint() is some(address)
-    and binding.respond(request, address, @places(asked)) is some(expected)
+    and binding.respond(request, address, @seen_from(asked)) is some(expected)
     and reply == expected.bytes
-    and number < @sockets.size
-    and identical(from, @sockets[number])
-    and if @hosts is not none and is_success(reply) {
-      rfc.response_origin(reply) == @endpoint(number)
-        and rfc.other_address(reply) == @endpoint(3 - asked)
+    and @has(origin)
+    and identical(from, @socket(origin))
+    and if @addresses is not none and is_success(reply) {
+      rfc.response_origin(reply) == @endpoint(origin)
+        and rfc.other_address(reply) == @endpoint(across_from(asked))
     }
 }
 
-fn answer(server: Server, asked: Size, received: sockets.Received, datagram: [u8]) {
-  require asked < server.sockets.size
+fn answer(server: Server, asked: Place, received: sockets.Received, datagram: [u8]) {
+  require server.has(asked)
 
   // An intact request from a sender that has an address gets one reply. Anything else gets none.
   spec is_due = rfc.is_binding_request(datagram) and received.sender.endpoint() is not none
@@ -129,30 +155,29 @@ fn answer(server: Server, asked: Size, received: sockets.Received, datagram: [u8
   claim before Datagrams.reply_from(from, to, at, bytes) {
     to == received.sender
       and server.may_send(asked, datagram, from, to, bytes)
-      and due_from(asked, datagram, bytes) / 2 == asked / 2
+      and due_from(asked, datagram, bytes).host == asked.host
       and at == received.sent_to
   }
 
   claim before Udp.reply(from, to, bytes) {
     to == received.sender
       and server.may_send(asked, datagram, from, to, bytes)
-      and due_from(asked, datagram, bytes) / 2 != asked / 2
+      and due_from(asked, datagram, bytes).host != asked.host
   }
 
   // A forged datagram from [::]:0 has no address, so there's nobody to answer.
   source = received.sender.endpoint() else return
-  reply = binding.respond(datagram, source, server.places(asked)) else return
+  reply = binding.respond(datagram, source, server.seen_from(asked)) else return
+
+  origin = asked.changed(reply.change)
+  prove due_from(asked, datagram, reply.bytes) == origin
 
   // A reply that can't be sent is like one that's lost, and the caller will ask again.
-  number = if reply.change.other_port { asked ^ 1 } else { asked }
-  prove due_from(asked, datagram, reply.bytes)
-    == if reply.change.other_address { number ^ 2 } else { number }
-
   if reply.change.other_address {
     // `reply_from` would put the address that was asked in place of this socket's.
-    _ = Udp.reply(server.sockets[number ^ 2], received.sender, reply.bytes)
+    _ = Udp.reply(server.socket(origin), received.sender, reply.bytes)
   } else {
-    _ = Datagrams.reply_from(server.sockets[number], received.sender, received.sent_to, reply.bytes)
+    _ = Datagrams.reply_from(server.socket(origin), received.sender, received.sent_to, reply.bytes)
   }
 }
 
@@ -160,8 +185,9 @@ fn answer(server: Server, asked: Size, received: sockets.Received, datagram: [u8
 fn serve_all(server: Server) {
   claim before serve(its_server, _) { identical(its_server, server) }
 
-  tasks.each_index(server.sockets.size, number => {
-    serve(server, number)
+  places = server.places()
+  tasks.each_index(places.size, at => {
+    serve(server, places[at])
     tasks.cancel_siblings()
   })
 }
@@ -205,12 +231,12 @@ spec fn is_open_at(socket: net.Socket, host: net.Host, port: net.Port) -> Bool {
   }
 }
 
-// Whether the socket with this number is open there, and the server takes it to be there.
-spec fn Server.listens_at(self, number: Int, host: net.Host, port: net.Port) -> Bool {
-  number < @sockets.size
-    and is_open_at(@sockets[number], host, port)
-    and if @hosts is not none {
-      @endpoint(number) is some(endpoint)
+// Whether this place's socket is open there, and the server takes it to be there.
+spec fn Server.listens_at(self, place: Place, host: net.Host, port: net.Port) -> Bool {
+  @has(place)
+    and is_open_at(@socket(place), host, port)
+    and if @addresses is not none {
+      @endpoint(place) is some(endpoint)
         and addr.parse_with_zone(host) is some((address, _))
         and endpoint.address == address.unmapped()
         and endpoint.port == port.number()
@@ -218,31 +244,39 @@ spec fn Server.listens_at(self, number: Int, host: net.Host, port: net.Port) -> 
 }
 
 spec fn Server.is_set_up_by(self, options: Options) -> Bool {
-  @listens_at(0, options.host, options.port)
-    and @listens_at(1, options.host, options.other_port)
+  @listens_at(Place { host: :first, port: :first }, options.host, options.port)
+    and @listens_at(Place { host: :first, port: :other }, options.host, options.other_port)
     and if options.other_host is some(other_host) {
-      @listens_at(2, other_host, options.port) and @listens_at(3, other_host, options.other_port)
+      @listens_at(Place { host: :other, port: :first }, other_host, options.port)
+        and @listens_at(Place { host: :other, port: :other }, other_host, options.other_port)
     } else {
-      @sockets.size == 2
+      @at_other_host is none
     }
 }
 
 fn Server.open(options: Options) -> Server {
   claim if succeeds { result.is_set_up_by(options) }
 
-  (host, other_host) = (Host(options.host), options.other_host.map(name => Host(name)))
-  Options { port, other_port, .. } = options
-  if other_host is some(other) { refuse_broadcast([host, other]) }
-
-  var opened: List<net.Socket> = [listen(host, port), listen(host, other_port)]
-  if other_host is some(other) {
-    opened.push(listen(other, port))
-    opened.push(listen(other, other_port))
+  host = Host(options.host)
+  ports = Pair { first: u16(options.port.number()), other: u16(options.other_port.number()) }
+  other_host = options.other_host.map(name => Host(name)) else return Server {
+    at_host: listen_at_both(host, options),
+    at_other_host: none,
+    addresses: none,
+    ports,
   }
 
-  ports = [u16(port.number()), u16(other_port.number())]
-  pair = if other_host is some(other) { address_pair(host, other) } else { none }
-  Server { sockets: opened, hosts: pair, ports }
+  refuse_broadcast([host, other_host])
+  Server {
+    at_host: listen_at_both(host, options),
+    at_other_host: listen_at_both(other_host, options),
+    addresses: address_pair(host, other_host),
+    ports,
+  }
+}
+
+fn listen_at_both(host: Host, options: Options) -> Pair<net.Socket> {
+  Pair { first: listen(host, options.port), other: listen(host, options.other_port) }
 }
 
 fn main() -> u8 {
