@@ -1,4 +1,7 @@
 // These tests run the real main on a simulated network and clock.
+import addr { Addr, Endpoint }
+import net
+import sockets
 import server/scenarios { becomes_true, run_command, start_command }
 import /share/samples { endpoint, hex, listen_at, message, request, send_to }
 import /share/stun
