@@ -1,11 +1,12 @@
 // Reads one line of a saved file, without regard to the others.
 import addr { Endpoint }
 import codec
+import /share/addresses
 import ./format
 
 pub type Entry =
   | blank
-  | local(Endpoint)
+  | local(Endpoint?)  // This is none if the line counts as unknown.
   | reused
   | sent(Endpoint, List<u8>)
   | received(Endpoint, List<u8>)
@@ -16,9 +17,6 @@ pub table BadLine | message: LogLine {
   bad_endpoint    | "expected an IP address and a port, such as 192.0.2.1:3478 or [2001:db8::1]:3478"
   bad_hex         | "the datagram isn't in hex"
   lone_cr         | "lines have to end in LF or CR LF"
-  late_local      | "`local` can only come once, before any datagram"
-  mixed_families  | "IPv4 and IPv6 take different routes, so save them in different files"
-  mixed_routes    | "the replies took different routes, and each route needs its own file"
 }
 
 pub fn parse(line: [u8]) -> Entry fails BadLine {
@@ -28,7 +26,7 @@ pub fn parse(line: [u8]) -> Entry fails BadLine {
       and (result is :reused) == format.is_reused(line)
       and (result is :sent(_, _)) == format.is_sent(line)
       and (result is :received(_, _)) == format.is_received(line)
-      and result.endpoint() == format.endpoint_on(line)
+      and result.endpoint() == if format.has_family(line) { format.endpoint_on(line) } else { none }
   }
 
   claim if succeeds and result is :sent(_, datagram) | :received(_, datagram) {
@@ -42,7 +40,7 @@ pub fn parse(line: [u8]) -> Entry fails BadLine {
   words = (content.utf8() else fail :unknown_form).words().list()
   match words {
     [] => :blank
-    ["local", address] => :local(read_endpoint(address))
+    ["local", address] => :local(own_address(read_endpoint(address)))
     ["reused"] => :reused
     ["sent", address, ..] => :sent(read_endpoint(address), read_hex(words[2..]))
     ["received", address, ..] => :received(read_endpoint(address), read_hex(words[2..]))
@@ -53,8 +51,15 @@ pub fn parse(line: [u8]) -> Entry fails BadLine {
 pub fn Entry.endpoint(self) -> Endpoint? {
   match self {
     :blank | :reused => none
-    :local(endpoint) | :sent(endpoint, _) | :received(endpoint, _) => endpoint
+    :local(own) => own
+    :sent(endpoint, _) | :received(endpoint, _) => endpoint
   }
+}
+
+// A socket that's bound to a wildcard, a multicast group or port 0 sends from an address that the
+// system chooses, so the device's own is then unknown.
+fn own_address(bound: Endpoint) -> Endpoint? {
+  if addresses.is_unicast(bound.address) and bound.port != 0 { bound } else { none }
 }
 
 fn read_endpoint(text: Str) -> Endpoint fails BadLine {

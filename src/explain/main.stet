@@ -3,6 +3,7 @@ must only panic explicitly
 
 import cli
 import io
+import ./conflicts
 import ./entry
 import ./report
 import ./saved { Saved }
@@ -28,6 +29,10 @@ fn add_lines(edit record: Saved, take input: io.Reader) {
   claim fails == (io.Reader.read_line failed _ or Saved.add_line failed _)
 
   while input.read_line() is some(line) { record.add_line(line) }
+}
+
+fn refuse_next_line(record: Saved, reason: LogLine) -> u8 {
+  io.report(1, "explain: line {record.line_count + 1}: {reason}")
 }
 
 fn main() -> u8 {
@@ -56,8 +61,8 @@ fn main() -> u8 {
   var record = Saved.new()
   add_lines(edit record, io.reader_or_stdin(options.file?.path())) catch e {
     return match e {
-      entry.BadLine(problem) =>
-        io.report(1, "explain: line {record.line_count + 1}: {problem.message}")
+      entry.BadLine(mistake) => refuse_next_line(record, mistake.message)
+      conflicts.Conflict(conflict) => refuse_next_line(record, conflict.message)
       io.Error(reason) => io.report(1, "explain: {reason}")
     }
   }

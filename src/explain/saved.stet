@@ -6,6 +6,7 @@
 import addr { Endpoint }
 import /share/addresses { is_internal, is_same_network }
 import /share/stun { Change, MessageType, TransactionId }
+import ./conflicts { Conflict, Settled }
 import ./entry { BadLine, unmapped }
 import ./format
 
@@ -36,8 +37,7 @@ pub type Saved {
   pub readonly replies: List<Reply> = [],
   pub readonly ignored: List<Ignored> = [],
   requests: Requests = Map(),
-  is_past_local: Bool = false,  // There's been a `local` line or a datagram.
-  is_ipv6: Bool? = none,  // This is none until a datagram or the device's own address shows it.
+  settled: Settled = Settled {},
 }
   claim @line_count == @lines.size
 
@@ -65,16 +65,7 @@ pub type Saved {
   }
 
   claim are_requests_in(@requests, @lines)
-  claim @is_past_local == any line in @lines { format.endpoint_on(line) is not none }
-  claim if @is_ipv6 is some(is_ipv6) {
-    (any line in @lines { format.has_family(line) }) and every line in @lines {
-      if format.has_family(line) and format.endpoint_on(line) is some(endpoint) {
-        (endpoint.address is :v6(_, _)) == is_ipv6
-      }
-    }
-  } else {
-    every line in @lines { not format.has_family(line) }
-  }
+  claim @settled.is_true_of(@lines)
 
 type Requests = Map<TransactionId, Request>
 
@@ -104,27 +95,19 @@ pub fn Saved.unanswered_changes(self) -> Map<Size, Change> {
   Map.of(unanswered, request => (request.line, request.change))
 }
 
-pub fn Saved.add_line(edit self, text: [u8]) fails BadLine {
+pub fn Saved.add_line(edit self, text: [u8]) fails BadLine | Conflict {
   claim succeeds
     == (format.may_follow(old @lines, text) and format.has_one_route(old @lines + [text], @local))
   claim @lines == if succeeds { old @lines + [text] } else { old @lines }
 
   parsed = entry.parse(text)
-  if parsed is :local(_) and @is_past_local { fail :late_local }
-  if parsed.endpoint() is some(endpoint) {
-    is_ipv6 = endpoint.address is :v6(_, _)
-    if @is_ipv6 is some(expected) and is_ipv6 != expected { fail :mixed_families }
-
-    // A wildcard shows no family, since a socket at [::] may carry IPv4.
-    if not (parsed is :local(_) and is_wildcard(endpoint)) { @is_ipv6 = is_ipv6 }
-    @is_past_local = true
-  }
+  settled = @settled.after(parsed)
 
   prove every reply in @replies { reply.line <= @line_count }
   line = Size.of(@line_count + 1) else panic("no file has 2^56 lines")
   match parsed {
     :blank => {}
-    :local(local) => if not is_wildcard(local) { @local = local }
+    :local(own) => @local = own
     :reused => @is_reused = true
     :sent(server, datagram) => {
       @contacts.push(Contact { line, to: server })
@@ -145,16 +128,17 @@ pub fn Saved.add_line(edit self, text: [u8]) fails BadLine {
       prove are_requests_in(@requests, @lines + [text])
       if usable is some(reply) {
         prove format.has_usable(@lines + [text], @local, reply)
-        if @replies.first() is some(first) and route_of(first) != route_of(reply) {
-          prove format.has_usable(@lines + [text], @local, first)
-          fail :mixed_routes
+        prove if @replies.first() is some(first) {
+          format.has_usable(@lines + [text], @local, first)
         }
 
+        conflicts.check_route(@replies, reply)
         @replies.push(reply)
       }
     }
   }
 
+  @settled = settled
   @line_count = line
   @lines = proof_only(@lines + [text])
   prove every reply: Reply {
@@ -166,11 +150,6 @@ pub fn Saved.add_line(edit self, text: [u8]) fails BadLine {
   }
 }
 
-// A socket that's bound to one of these sends from an address that the system chooses.
-fn is_wildcard(local: Endpoint) -> Bool {
-  local.port == 0 or local.address.scope() is :unspecified | :multicast
-}
-
 fn add_request(edit requests: Requests, line: Size, server: Endpoint, datagram: [u8]) {
   message = stun.parse(datagram) catch _ { return }  // The socket may carry other traffic too.
   if message.type_number != MessageType.binding_request.number { return }
@@ -178,14 +157,6 @@ fn add_request(edit requests: Requests, line: Size, server: Endpoint, datagram: 
   change = message.change() else Change {}
   edit request = requests.get_or_insert(message.id, Request { line, server, change })
   if request.server != server { request.went_elsewhere_too = true }
-}
-
-// All that a reply shows of the route that it took. Each route may have its own routers.
-data Route { is_ipv6: Bool, is_internal: Bool }
-
-fn route_of(reply: Reply) -> Route {
-  address = reply.seen_as.address
-  Route { is_ipv6: address is :v6(_, _), is_internal: is_internal(address) }
 }
 
 table Unusable | message: Str {
