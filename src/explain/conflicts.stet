@@ -2,7 +2,7 @@
 import /share/addresses { is_internal }
 import ./entry { Entry }
 import ./format
-import ./saved { Reply }
+import ./matching { Reply }
 
 // The reasons to refuse a line that would be right by itself.
 pub table Conflict | message: LogLine {

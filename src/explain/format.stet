@@ -3,7 +3,8 @@
 import addr { Endpoint }
 import codec
 import /share/rfc { are_one_network, is_public }
-import ./saved { Contact, Reply }
+import ./matching { Reply }
+import ./saved { Contact }
 
 spec fn content_of(line: [u8]) -> [u8] { line.cut('#').0 }
 

@@ -1,6 +1,7 @@
 // Puts what the saved replies show into words.
+import ./matching { Reply }
 import ./router { Answer, Behavior, Finding, Objection }
-import ./saved { Ignored, Reply, Saved }
+import ./saved { Ignored, Saved }
 
 // A heading, and the lines that are indented below it.
 data Section { heading: Text, details: List<Text> }

@@ -1,6 +1,7 @@
 // Works out how a router behaves, by ruling out each behavior that the replies contradict.
 import addr { Addr, Endpoint }
-import ./saved { Contact, Reply, Saved }
+import ./matching { Reply }
+import ./saved { Contact, Saved }
 
 // The classes of RFC 4787, by what a router takes notice of in the other end's address.
 pub table Behavior    | heeds_address: Bool | heeds_port: Bool | title: Str {
