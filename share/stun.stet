@@ -1,5 +1,5 @@
 // The STUN wire format (RFC 8489). A message is a header of 20 bytes, and then its attributes.
-import addr { Endpoint }
+import addr { Addr, Endpoint }
 import crc
 import ./rfc
 
@@ -203,59 +203,13 @@ pub fn attribute(type_number: u16, value: [u8]) -> List<u8> {
   bytes
 }
 
-// An address is masked with the cookie and the transaction identifier, since some routers rewrite
-// any bytes that look like their own address.
-const port_mask = u16(magic_cookie >> 16)
-
-fn ipv6_mask(id: TransactionId) -> (u64, u64) {
-  ((u64(magic_cookie) << 32) | u64(id.load_be32(0)), id.load_be64(4))
-}
-
 const ipv4_family: u8 = 1
 const ipv6_family: u8 = 2
-
-// Encodes the value of an XOR-MAPPED-ADDRESS.
-pub fn encode_address(endpoint: Endpoint, id: TransactionId) -> List<u8> {
-  claim result.size == if endpoint.address is :v4(_) { 8 } else { 20 }
-  claim rfc.decodes_to(result, 0, id, endpoint)
-
-  var value: List<u8> = [0, if endpoint.address is :v4(_) { ipv4_family } else { ipv6_family }]
-  value.put_be16(endpoint.port ^ port_mask)
-  match endpoint.address {
-    :v4(address) => value.put_be32(address ^ magic_cookie)
-    :v6(high, low) => {
-      (high_mask, low_mask) = ipv6_mask(id)
-      value.put_be64(high ^ high_mask)
-      value.put_be64(low ^ low_mask)
-    }
-  }
-
-  value
-}
-
-// Returns none if the family is unknown, or the value's size isn't right for it.
-pub fn decode_address(value: [u8], id: TransactionId) -> Endpoint? {
-  claim result == rfc.address_in(value, id)
-
-  family = try value.get(1)
-  port = (try value.be16(2)) ^ port_mask
-  if family == ipv4_family and value.size == 8 {
-    return Endpoint { address: :v4(value.load_be32(4) ^ magic_cookie), port }
-  }
-
-  if family != ipv6_family or value.size != 20 { return none }
-  (high_mask, low_mask) = ipv6_mask(id)
-  Endpoint { address: :v6(value.load_be64(4) ^ high_mask, value.load_be64(12) ^ low_mask), port }
-}
-
-pub proof fn an_address_reads_back(endpoint: Endpoint, id: TransactionId) {
-  claim decode_address(encode_address(endpoint, id), id) == endpoint
-}
 
 // Encodes the value of a RESPONSE-ORIGIN or an OTHER-ADDRESS, which isn't masked.
 pub fn encode_plain_address(endpoint: Endpoint) -> List<u8> {
   claim result.size == if endpoint.address is :v4(_) { 8 } else { 20 }
-  claim rfc.plain_address_in(result) == endpoint
+  claim rfc.plain_address_in(result) == endpoint and result[0] == 0
 
   var value: List<u8> = [0, if endpoint.address is :v4(_) { ipv4_family } else { ipv6_family }]
   value.put_be16(endpoint.port)
@@ -281,6 +235,38 @@ pub fn decode_plain_address(value: [u8]) -> Endpoint? {
 
   if family != ipv6_family or value.size != 20 { return none }
   Endpoint { address: :v6(value.load_be64(4), value.load_be64(12)), port }
+}
+
+// An address is masked with the cookie and the transaction identifier, since some routers rewrite
+// any bytes that look like their own address. Masking it again undoes that.
+fn masked(endpoint: Endpoint, id: TransactionId) -> Endpoint {
+  address: Addr = match endpoint.address {
+    :v4(bits) => :v4(bits ^ magic_cookie)
+    :v6(high, low) => {
+      high_mask = (u64(magic_cookie) << 32) | u64(id.load_be32(0))
+      :v6(high ^ high_mask, low ^ id.load_be64(4))
+    }
+  }
+
+  Endpoint { address, port: endpoint.port ^ u16(magic_cookie >> 16) }
+}
+
+// Encodes the value of an XOR-MAPPED-ADDRESS.
+pub fn encode_address(endpoint: Endpoint, id: TransactionId) -> List<u8> {
+  claim result.size == if endpoint.address is :v4(_) { 8 } else { 20 }
+  claim rfc.decodes_to(result, 0, id, endpoint)
+
+  encode_plain_address(masked(endpoint, id))
+}
+
+pub fn decode_address(value: [u8], id: TransactionId) -> Endpoint? {
+  claim result == rfc.address_in(value, id)
+
+  masked(try decode_plain_address(value), id)
+}
+
+pub proof fn an_address_reads_back(endpoint: Endpoint, id: TransactionId) {
+  claim decode_address(encode_address(endpoint, id), id) == endpoint
 }
 
 // Where a request wants its reply to come from (RFC 5780, section 7.2).
