@@ -91,33 +91,26 @@ pub spec fn has_same_id(a: [u8], b: [u8]) -> Bool {
   a.size >= 20 and b.size >= 20 and a[8..20] == b[8..20]
 }
 
-// Whether the value of an XOR-MAPPED-ADDRESS that begins at `at` decodes to `endpoint`, with this
-// transaction identifier.
-pub spec fn decodes_to(bytes: [u8], at: Int, id: [u8], endpoint: Endpoint) -> Bool {
-  bytes.be16(at + 2) is some(port) and (port ^ 0x2112) == endpoint.port and match endpoint.address {
-    :v4(address) => bytes.be16(at) == 1
-      and bytes.be32(at + 4) is some(masked)
-      and (masked ^ 0x2112_a442) == address
-    :v6(high, low) => bytes.be16(at) == 2
-      and bytes.be64(at + 4) is some(masked_high)
-      and bytes.be64(at + 12) is some(masked_low)
-      and id.be32(0) is some(id_high)
-      and id.be64(4) is some(id_low)
-      and (masked_high ^ (0x2112_a442_0000_0000 | u64(id_high))) == high
-      and (masked_low ^ id_low) == low
-  }
+// What a caller reads from an address that isn't masked (RFC 8489, section 14.1). It has to ignore
+// the first byte.
+pub spec fn plain_address_in(value: [u8]) -> Endpoint? {
+  port = try value.be16(2)
+  if value[1] == 1 and value.size == 8 { return Endpoint { address: :v4(try value.be32(4)), port } }
+  if value[1] != 2 or value.size != 20 { return none }
+  Endpoint { address: :v6(try value.be64(4), try value.be64(12)), port }
 }
 
-// What a caller reads from such a value. It has to ignore the first byte.
+// What it reads from an XOR-MAPPED-ADDRESS, with this transaction identifier (section 14.2).
 pub spec fn address_in(value: [u8], id: [u8]) -> Endpoint? {
-  port = (try value.be16(2)) ^ 0x2112
-  if value[1] == 1 and value.size == 8 {
-    return Endpoint { address: :v4((try value.be32(4)) ^ 0x2112_a442), port }
+  written = try plain_address_in(value)
+  port = written.port ^ 0x2112
+  match written.address {
+    :v4(bits) => Endpoint { address: :v4(bits ^ 0x2112_a442), port }
+    :v6(high, low) => {
+      high_mask = 0x2112_a442_0000_0000 | u64(try id.be32(0))
+      Endpoint { address: :v6(high ^ high_mask, low ^ (try id.be64(4))), port }
+    }
   }
-
-  if value[1] != 2 or value.size != 20 { return none }
-  high = (try value.be64(4)) ^ (0x2112_a442_0000_0000 | u64(try id.be32(0)))
-  Endpoint { address: :v6(high, (try value.be64(12)) ^ (try id.be64(4))), port }
 }
 
 // The address that a caller is told, if the datagram is an intact success that has one.
@@ -126,21 +119,10 @@ pub spec fn told_address(reply: [u8]) -> Endpoint? {
   address_in(try value_from(reply, 20, 0x0020), reply[8..20])
 }
 
-// Whether `reply` is a success whose first attribute decodes to `source`.
-pub spec fn reflects(reply: [u8], source: Endpoint) -> Bool {
-  has_header(reply)
-    and word(reply, 0) == 0x0101
-    and word(reply, 20) == 0x0020
-    and word(reply, 22) == (if source.address is :v4(_) { 8 } else { 20 })
-    and decodes_to(reply, 24, reply[8..20], source)
-}
-
-// What a caller reads from an address that isn't masked (RFC 8489, section 14.1).
-pub spec fn plain_address_in(value: [u8]) -> Endpoint? {
-  port = try value.be16(2)
-  if value[1] == 1 and value.size == 8 { return Endpoint { address: :v4(try value.be32(4)), port } }
-  if value[1] != 2 or value.size != 20 { return none }
-  Endpoint { address: :v6(try value.be64(4), try value.be64(12)), port }
+// `told_address` takes the address wherever it is, and whatever its first byte. This asks more of
+// our own replies: it's their first attribute, and that byte is zero, as a sender has to make it.
+pub spec fn leads_with_address(reply: [u8]) -> Bool {
+  word(reply, 20) == 0x0020 and reply.get(24) == 0
 }
 
 // These two read RESPONSE-ORIGIN and OTHER-ADDRESS (RFC 5780, sections 7.3 and 7.4).

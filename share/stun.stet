@@ -254,7 +254,7 @@ fn masked(endpoint: Endpoint, id: TransactionId) -> Endpoint {
 // Encodes the value of an XOR-MAPPED-ADDRESS.
 pub fn encode_address(endpoint: Endpoint, id: TransactionId) -> List<u8> {
   claim result.size == if endpoint.address is :v4(_) { 8 } else { 20 }
-  claim rfc.decodes_to(result, 0, id, endpoint)
+  claim rfc.address_in(result, id) == endpoint and result[0] == 0
 
   encode_plain_address(masked(endpoint, id))
 }

@@ -49,7 +49,7 @@ pub fn respond(datagram: [u8], source: Endpoint, places: Places? = none) -> Repl
   // The reply has the request's source, or else it's an error that names just what was refused.
   claim if result is some(reply) {
     if can_honor(datagram, places) {
-      rfc.reflects(reply.bytes, source) and rfc.told_address(reply.bytes) == source
+      rfc.told_address(reply.bytes) == source and rfc.leads_with_address(reply.bytes)
     } else if any t: u16 { is_refused(datagram, t, places) } {
       rfc.is_error(reply.bytes, 420)
     } else {
@@ -155,7 +155,8 @@ fn bad_request(request: Message) -> List<u8> {
 }
 
 fn reflect(request: Message, source: Endpoint, places: Places?, change: Change) -> List<u8> {
-  claim is_reply_to(result, request) and rfc.reflects(result, source)
+  claim is_reply_to(result, request)
+  claim rfc.told_address(result) == source and rfc.leads_with_address(result)
   claim if places is some(both) {
     rfc.response_origin(result) == both.origin(change)
       and rfc.other_address(result) == both.other
