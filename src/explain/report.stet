@@ -1,14 +1,14 @@
 // Puts what the saved replies show into words.
 import ./matching { Reply }
-import ./router { Answer, Behavior, Finding, Objection }
+import ./router { Behavior, Conclusion, Finding, Objection }
 import ./saved { Ignored, Saved }
 
 // A heading, and the lines that are indented below it.
 data Section { heading: Text, details: List<Text> }
 
 // Claims spell the answers out for themselves, so that they judge the code's names and titles too.
-spec fn word_for(answer: Answer) -> Str {
-  match answer {
+spec fn word_for(conclusion: Conclusion) -> Str {
+  match conclusion {
     :yes => "yes"
     :no => "no"
     :undetermined => "undetermined"
@@ -33,8 +33,9 @@ spec fn Section.states(self, label: Str, other_end: Str, finding: Finding) -> Bo
 // Whether the lines begin with both of the finding's answers, and rule out just what it does.
 spec fn are_details_of(finding: Finding, other_end: Str, lines: [Text]) -> Bool {
   lines.size >= 2
-    and lines[0] == "Depends on the {other_end}'s port: {word_for(finding.answer(:port))}"
-    and lines[1] == "Depends on the {other_end}'s IP address: {word_for(finding.answer(:address))}"
+    and lines[0] == "Depends on the {other_end}'s port: {word_for(finding.depends_on(:port))}"
+    and lines[1]
+      == "Depends on the {other_end}'s IP address: {word_for(finding.depends_on(:address))}"
     and every behavior: Behavior {
       finding.objections.has(behavior) == any line in lines { rules_out(line, behavior) }
     }
@@ -125,17 +126,17 @@ fn mapping(record: Saved) -> Section {
 
   has_varied = record.replies.any(reply => reply.seen_as != record.replies[0].seen_as)
   finding = router.mapping(record.replies)
-  var details = findings(finding, "server")
+  var details = details_of(finding, "server")
   if finding.possible().is_empty() {
     details.push("No router behaves like this. The replies may be from more than one socket.")
   } else if has_varied and finding.objections.is_empty() {
     details.push("The router may have forgotten one public address before it chose the next.")
     details.push("To learn more, ask one server, then another, and then the first again.")
-  } else if finding.answer(:port) is :undetermined {
+  } else if finding.depends_on(:port) is :undetermined {
     details.push(
       "To learn more, ask a server at one port, then at the other, and then at the first."
     )
-  } else if finding.answer(:address) is :undetermined {
+  } else if finding.depends_on(:address) is :undetermined {
     details.push("To learn more, ask one IP address, then another, and then the first again.")
   }
 
@@ -150,7 +151,7 @@ fn filtering(record: Saved) -> Section {
   claim result.states("Filtering (whose datagrams are let in)", "sender", found)
 
   finding = router.filtering(record.contacts, record.replies, record.is_reused)
-  var details = findings(finding, "sender")
+  var details = details_of(finding, "sender")
   unanswered = router.suspicious_silences(record, finding)
   if unanswered > 0 {
     details.push(
@@ -160,9 +161,9 @@ fn filtering(record: Saved) -> Section {
   } else if record.is_reused {
     details.push("The port may have been used before, and any sender may have been contacted then.")
     details.push("If the router can't remember such a use, remove the `reused` line to learn more.")
-  } else if finding.answer(:port) is :undetermined {
+  } else if finding.depends_on(:port) is :undetermined {
     details.push("To learn more, ask for a reply from a port before you send anything to it.")
-  } else if finding.answer(:address) is :undetermined {
+  } else if finding.depends_on(:address) is :undetermined {
     details.push("To learn more, ask a server that can reply from a second IP address.")
   }
 
@@ -175,12 +176,12 @@ fn verdict(finding: Finding) -> Str {
   finding.verdict()?.title else "undetermined"
 }
 
-fn findings(finding: Finding, other_end: Str) -> List<Text> {
+fn details_of(finding: Finding, other_end: Str) -> List<Text> {
   claim are_details_of(finding, other_end, result)
 
   var lines: List<Text> = [
-    "Depends on the {other_end}'s port: {finding.answer(:port).name}",
-    "Depends on the {other_end}'s IP address: {finding.answer(:address).name}",
+    "Depends on the {other_end}'s port: {finding.depends_on(:port).name}",
+    "Depends on the {other_end}'s IP address: {finding.depends_on(:address).name}",
   ]
   for behavior, objection in finding.objections { lines.push(ruled_out(behavior, objection)) }
 

@@ -107,11 +107,11 @@ pub fn Finding.possible(self) -> List<Behavior> {
 
 // Returns what all of the behaviors that are still possible say. It's undetermined if they
 // disagree, or if the replies contradict them all.
-pub fn Finding.answer(self, question: Question) -> Answer {
+pub fn Finding.depends_on(self, part: Part) -> Conclusion {
   spec independent = not @objections.has(:independent)
   spec by_address = not @objections.has(:by_address)
   spec by_both = not @objections.has(:by_address_and_port)
-  claim if question is :port {
+  claim if part is :port {
     (result is :yes) == (by_both and not by_address and not independent)
       and (result is :no) == (not by_both and (by_address or independent))
   } else {
@@ -120,8 +120,8 @@ pub fn Finding.answer(self, question: Question) -> Answer {
   }
 
   possible = @possible()
-  may_be_yes = possible.any(behavior => behavior.heeds(question))
-  may_be_no = possible.any(behavior => not behavior.heeds(question))
+  may_be_yes = possible.any(behavior => behavior.heeds(part))
+  may_be_no = possible.any(behavior => not behavior.heeds(part))
   if may_be_yes == may_be_no { :undetermined } else if may_be_yes { :yes } else { :no }
 }
 
@@ -135,13 +135,13 @@ pub fn Finding.verdict(self) -> Behavior? {
   if @possible() is [only] { only } else { none }
 }
 
-// Does the router take notice of this part of the other end's address?
-pub type Question = port | address
+// A part of the other end's address, which a router may or may not take notice of.
+pub type Part = port | address
 
-pub type Answer = yes | no | undetermined
+pub type Conclusion = yes | no | undetermined
 
-fn Behavior.heeds(self, question: Question) -> Bool {
-  match question {
+fn Behavior.heeds(self, part: Part) -> Bool {
+  match part {
     :port => @heeds_port
     :address => @heeds_address
   }
@@ -330,7 +330,7 @@ pub fn filtering(contacts: [Contact], replies: [Reply], is_reused: Bool) -> Find
   }
 
   // So no file can show that a router stops anything.
-  claim result.answer(:port) is not :yes and result.answer(:address) is not :yes
+  claim result.depends_on(:port) is not :yes and result.depends_on(:address) is not :yes
 
   var objections = Map<Behavior, Objection>()
   if is_reused { return Finding { objections } }
@@ -384,9 +384,9 @@ pub fn suspicious_silences(record: Saved, finding: Finding) -> Int {
     // device had contacted any, that may have been the one.
     is_first_port = ports.size == 1
     may_be_stopped = if change.other_address {
-      contacted.size == 1 and finding.answer(:address) is :undetermined
+      contacted.size == 1 and finding.depends_on(:address) is :undetermined
     } else {
-      is_first_port and finding.answer(:port) is :undetermined
+      is_first_port and finding.depends_on(:port) is :undetermined
     }
 
     if may_be_stopped and answering.has(contact.to) { count += 1 }
@@ -396,7 +396,7 @@ pub fn suspicious_silences(record: Saved, finding: Finding) -> Int {
 }
 
 // Is the device's address changed on its way to the servers?
-pub fn translation(local: Endpoint?, replies: [Reply]) -> Answer {
+pub fn translation(local: Endpoint?, replies: [Reply]) -> Conclusion {
   claim (result is :undetermined) == (local is none or replies.is_empty())
   claim if result is :no {
     every reply in replies { reply.seen_as == local }

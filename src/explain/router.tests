@@ -9,11 +9,11 @@ fn mapping_of(seen: [(Str, Str)]) -> Finding {
   mapping(load(List.filled_by(seen.size, i => exchange(u8(i), seen[i].0, seen[i].1))).replies)
 }
 
-fn answers(finding: Finding) -> (Answer, Answer, Behavior?) {
-  (finding.answer(:port), finding.answer(:address), finding.verdict())
+fn answers(finding: Finding) -> (Conclusion, Conclusion, Behavior?) {
+  (finding.depends_on(:port), finding.depends_on(:address), finding.verdict())
 }
 
-const nothing_known: (Answer, Answer, Behavior?) = (:undetermined, :undetermined, none)
+const nothing_known: (Conclusion, Conclusion, Behavior?) = (:undetermined, :undetermined, none)
 
 test "no replies, or those of one server, settle nothing about mapping" {
   expect answers(mapping_of([])) == nothing_known
@@ -43,7 +43,7 @@ test "address-dependent mapping takes two hosts and two ports to show" {
     == (:no, :yes, :by_address)
 }
 
-fn mapping_in(lines: [Text]) -> (Answer, Answer, Behavior?) {
+fn mapping_in(lines: [Text]) -> (Conclusion, Conclusion, Behavior?) {
   answers(mapping(load(lines).replies))
 }
 
@@ -89,7 +89,7 @@ test "translation needs the device's own address, and a reply" {
   expect translation(endpoint(public), []) == :undetermined
 }
 
-fn filtering_of(lines: [Text]) -> (Answer, Answer, Behavior?) {
+fn filtering_of(lines: [Text]) -> (Conclusion, Conclusion, Behavior?) {
   record = load(lines)
   answers(filtering(record.contacts, record.replies, record.is_reused))
 }

@@ -77,19 +77,29 @@ pub fn second_address(answer: [u8], server: Endpoint, own: Addr) -> Endpoint? {
   if is_far_away and is_same_network(named, own) { none } else { other }
 }
 
-// The replies from elsewhere are asked for first, since contacting a place opens the router to it.
-// The server is asked again last, to show that the router hadn't just forgotten its first mapping.
+// Returns README.md's questions 2 to 6, or 3, 4 and 6 if there's no second address. The replies
+// from elsewhere are asked for first, since contacting a place opens the router to it. The server
+// is asked again last, to show that the router hadn't just forgotten its first mapping.
 pub fn later_questions(server: Endpoint, second: Endpoint?, other_port: u16) -> List<Question> {
-  from_both = Question { to: server, change: Change { other_address: true, other_port: true } }
-  from_other_port = Question { to: server, change: Change { other_port: true } }
-  at_second_port = Question { to: Endpoint { ..server, port: second?.port else other_port } }
-  again = Question { to: server }
+  second_port = Endpoint { ..server, port: second?.port else other_port }
+  from_other_port = Change { other_port: true }
+  other = second else {
+    return [
+      Question { to: server, change: from_other_port },  // 3
+      Question { to: second_port },                      // 4
+      Question { to: server },                           // 6
+    ]
+  }
 
-  other = second else return [from_other_port, at_second_port, again]
-  at_second_address = Question { to: Endpoint { ..server, address: other.address } }
-
-  // A router may take a new public port for a place whose datagram it has stopped. So this answer
-  // comes from the same place as `from_both`'s, which no question goes to.
-  via_second_address = Question { ..from_other_port, to: at_second_address.to }
-  [from_both, via_second_address, at_second_port, at_second_address, again]
+  // A router may take a new public port for a place whose datagram it has stopped. So question 3 is
+  // answered from the same place as question 2, which no question goes to.
+  second_host = Endpoint { ..server, address: other.address }
+  from_both = Change { other_address: true, other_port: true }
+  [
+    Question { to: server, change: from_both },             // 2
+    Question { to: second_host, change: from_other_port },  // 3
+    Question { to: second_port },                           // 4
+    Question { to: second_host },                           // 5
+    Question { to: server },                                // 6
+  ]
 }

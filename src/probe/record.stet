@@ -50,10 +50,10 @@ pub fn Recorder.open(server: net.Host, port: net.Port, local_port: net.Port?) ->
   // Connecting sends nothing, and has the system choose that address. The socket itself can't be
   // connected, since it would then hear from nobody else.
   :ok(route) = Udp.connect(server, port) else fail error.other("there's no route to {server}")
-  (chosen, zone) = address_of(route)
+  (routed_from, zone) = address_of(route)
   Udp.close(route)  // The system may have given it the very port that's wanted.
 
-  socket = bind(chosen.address, zone, local_port else 0)
+  socket = bind(routed_from.address, zone, local_port else 0)
   (local, _) = address_of(socket)
   io.write_stdout("local {local}\n")
 
