@@ -1,14 +1,11 @@
 #!/usr/bin/env python3
 """Explains what the built probe gets from the built server, and then a very long file."""
-import os
 import socket
 import struct
 import subprocess
 from pathlib import Path
 
-PORTS = [str(int(os.environ["PORT"]) + i) for i in range(2)]
-EXPLAIN = os.path.join(os.environ["BIN"], "explain")
-PROBE = os.path.join(os.environ["BIN"], "probe")
+from common import EXPLAIN, PORT_OPTIONS, PROBE, server
 
 
 def explain(text):
@@ -16,19 +13,10 @@ def explain(text):
     return subprocess.check_output([EXPLAIN, "replies.txt"], text=True, timeout=50)
 
 
-def save_real_replies():
-    ports = ["--port", PORTS[0], "--other-port", PORTS[1]]
-    arguments = ["--host", "127.0.0.1", *ports]
-    with subprocess.Popen([os.environ["PROGRAM"], *arguments], stdout=subprocess.PIPE) as server:
-        try:
-            assert server.stdout.readline().startswith(b"listening")
-            return subprocess.check_output([PROBE, "127.0.0.1", *ports], text=True)
-        finally:
-            server.terminate()
-
+with server("127.0.0.1"):
+    saved = subprocess.check_output([PROBE, "127.0.0.1", *PORT_OPTIONS], text=True)
 
 # There's no router on loopback, so these replies can't say anything about one.
-saved = save_real_replies()
 report = explain(saved)
 assert report.startswith("Public address: undetermined") and "this side of the router" in report
 
@@ -52,10 +40,10 @@ assert ended.returncode == 1 and ended.stderr.startswith(b"explain: "), ended
 
 def exchange(identifier, number):
     """Each number has its own server and public address."""
-    server = f"{socket.inet_ntoa(struct.pack('>I', 0x0B000000 + number))}:3478"
+    asked = f"{socket.inet_ntoa(struct.pack('>I', 0x0B000000 + number))}:3478"
     header = f"2112a442{identifier:024x}"
     address = f"002000080001{5000 ^ 0x2112:04x}{(0x0C000000 + number) ^ 0x2112A442:08x}"
-    return f"sent {server} 00010000{header}\nreceived {server} 0101000c{header}{address}\n"
+    return f"sent {asked} 00010000{header}\nreceived {asked} 0101000c{header}{address}\n"
 
 
 # Nothing is settled until the last line, so every search has to go through the whole file.

@@ -7,7 +7,8 @@ import subprocess
 import sys
 from pathlib import Path
 
-PORTS = (int(os.environ["PORT"]), int(os.environ["PORT"]) + 1)
+from common import EXPLAIN, PORTS, PROBE, bound, server
+
 REQUEST = bytes.fromhex("0001 0000 2112a442") + b"twelve bytes"
 SENDERS = [("::", 0), ("::", 40000), ("::1", 0), *(("::1", port) for port in PORTS)]
 
@@ -26,36 +27,26 @@ def forge(sender, port, payload):
 
 try:
     raw = socket.socket(socket.AF_INET6, socket.SOCK_RAW, socket.IPPROTO_RAW)
-    caller = socket.socket(socket.AF_INET6, socket.SOCK_DGRAM)
-    caller.bind(("::1", 0))
+    caller = bound("::1")
 except OSError as error:
     Path(os.environ["SKIP_FILE"]).write_text(f"this needs a raw IPv6 socket: {error}")
     sys.exit()
 
-caller.settimeout(10)
-arguments = ["--host", "::1", "--port", str(PORTS[0]), "--other-port", str(PORTS[1])]
-with subprocess.Popen([os.environ["PROGRAM"], *arguments], stdout=subprocess.PIPE) as server:
-    try:
-        assert server.stdout.readline().startswith(b"listening")
-        for port in PORTS:
-            for sender in SENDERS:
-                for payload in (b"", REQUEST):
-                    raw.sendto(forge(sender, port, payload), ("::1", 0))
+with server("::1"):
+    for port in PORTS:
+        for sender in SENDERS:
+            for payload in (b"", REQUEST):
+                raw.sendto(forge(sender, port, payload), ("::1", 0))
 
-            # This one names our own socket, so its reply shows that the forgeries do arrive.
-            raw.sendto(forge(caller.getsockname(), port, REQUEST), ("::1", 0))
-            reply = caller.recv(65535)
-            assert reply[:2] == b"\1\1" and reply[4:20] == REQUEST[4:]
-        server.terminate()
-        assert server.wait(10) == 0
-    finally:
-        server.kill()
+        # This one names our own socket, so its reply shows that the forgeries do arrive.
+        raw.sendto(forge(caller.getsockname(), port, REQUEST), ("::1", 0))
+        reply = caller.recv(65535)
+        assert reply[:2] == b"\1\1" and reply[4:20] == REQUEST[4:]
 
 # The probe records a datagram that has no sender's address, in a form that `explain` takes.
-probe, explain = (os.path.join(os.environ["BIN"], name) for name in ("probe", "explain"))
-with subprocess.Popen([probe, "::1", "--port", str(PORTS[0])], stdout=subprocess.PIPE) as asking:
+with subprocess.Popen([PROBE, "::1", "--port", str(PORTS[0])], stdout=subprocess.PIPE) as asking:
     record = asking.stdout.readline()
     raw.sendto(forge(("::", 0), int(record.rpartition(b":")[2]), b"abc"), ("::1", 0))
     record += asking.stdout.read()
 assert asking.returncode == 1 and b"\nreceived [::]:0 616263\n" in record, record
-assert b"Ignored line" in subprocess.check_output([explain], input=record, timeout=50)
+assert b"Ignored line" in subprocess.check_output([EXPLAIN], input=record, timeout=50)

@@ -1,7 +1,6 @@
 #!/usr/bin/env python3
 """Tries the built probe on real sockets: with the built server, with silence, in a flood, and with
 other programs that want its port."""
-import errno
 import os
 import select
 import socket
@@ -10,10 +9,11 @@ import subprocess
 import threading
 import time
 
-PORTS = (int(os.environ["PORT"]), int(os.environ["PORT"]) + 1)
-LOCAL_PORT = int(os.environ["PORT"]) + 2
+from common import OFFERS, PORTS, PROBE, bound, check_nobody_joins, has_ipv6, server
+
+LOCAL_PORT = PORTS[1] + 1
 CHOSEN = ["--local-port", str(LOCAL_PORT)]
-PROBE = [os.path.join(os.environ["BIN"], "probe"), "--port", str(PORTS[0]), "--other-port", "9"]
+COMMAND = [PROBE, "--port", str(PORTS[0]), "--other-port", "9"]
 
 
 def address(text):
@@ -21,37 +21,22 @@ def address(text):
     return host.strip("[]"), int(port)
 
 
-def bound(host, port=0, shares=False):
-    sock = socket.socket(socket.AF_INET6 if ":" in host else socket.AF_INET, socket.SOCK_DGRAM)
-    for option in socket.SO_REUSEADDR, socket.SO_REUSEPORT:
-        sock.setsockopt(socket.SOL_SOCKET, option, shares)
-    sock.bind((host, port))
-    sock.settimeout(10)
-    return sock
-
-
 def start(host, *options):
     """Returns the process, and the address on its `local` line."""
-    process = subprocess.Popen([*PROBE, host, *options], stdout=subprocess.PIPE, stderr=subprocess.PIPE)
+    process = subprocess.Popen([*COMMAND, host, *options], stdout=subprocess.PIPE, stderr=subprocess.PIPE)
     word, local = process.stdout.readline().decode().split()
     assert word == "local"
     return process, address(local)
 
 
 def check_real_server(*options):
-    hosts = ["--host", "127.0.0.1", "--other-host", "127.0.0.2"]
-    ports = ["--port", str(PORTS[0]), "--other-port", str(PORTS[1])]
-    with subprocess.Popen([os.environ["PROGRAM"], *hosts, *ports], stdout=subprocess.PIPE) as server:
-        try:
-            assert server.stdout.readline().startswith(b"listening")
-            record = subprocess.check_output([*PROBE, "127.0.0.1", *options], text=True, timeout=30)
+    with server("127.0.0.1", "--other-host", "127.0.0.2"):
+        record = subprocess.check_output([*COMMAND, "127.0.0.1", *options], text=True, timeout=30)
 
-            # A record that can't be written isn't a success.
-            with open("/dev/full", "w") as full:
-                ended = subprocess.run([*PROBE, "127.0.0.1"], stdout=full, stderr=subprocess.PIPE)
-            assert ended.returncode == 1 and ended.stderr.startswith(b"probe: "), ended
-        finally:
-            server.terminate()
+        # A record that can't be written isn't a success.
+        with open("/dev/full", "w") as full:
+            ended = subprocess.run([*COMMAND, "127.0.0.1"], stdout=full, stderr=subprocess.PIPE)
+        assert ended.returncode == 1 and ended.stderr.startswith(b"probe: "), ended
 
     local, *lines = [line.split() for line in record.splitlines()]
     if options:
@@ -65,19 +50,11 @@ def check_real_server(*options):
         assert local[0] == "local" and shown == address(local[1])
 
 
-def check_nobody_joins(host, port):
-    try:
-        bound(host, port, shares=True)
-        raise AssertionError("another socket joined the port")
-    except OSError as error:
-        assert error.errno == errno.EADDRINUSE, error
-
-
 def check_silence(host, largest):
     """Nothing listens, so the system is told that each request can't be delivered."""
     began = time.monotonic()
     process, local = start(host)
-    check_nobody_joins(*local)
+    check_nobody_joins(local[0], ports=[local[1]])
     stranger, payloads = bound(host), [b"abc", b"", os.urandom(largest)]
     for payload in payloads:
         stranger.sendto(payload, local)
@@ -93,21 +70,21 @@ def check_silence(host, largest):
 
 def check_flood():
     """The first answer comes at the last try, and then the largest datagrams outrun the reader."""
-    server = bound("127.0.0.1", PORTS[0])
+    peer = bound("127.0.0.1", PORTS[0])
     process, local = start("127.0.0.1")
     began = time.monotonic()
     for _ in range(3):
-        request, sender = server.recvfrom(100)
+        request, sender = peer.recvfrom(100)
         assert sender == local
     time.sleep(0.5)
     other = struct.pack(">HHHH", 0x802C, 8, 1, PORTS[1]) + socket.inet_aton("127.0.0.2")
-    server.sendto(b"\1\1\0\x0c" + request[4:20] + other, local)
+    peer.sendto(b"\1\1\0\x0c" + request[4:20] + other, local)
 
     ended = []
 
     def flood():
         while process.poll() is None and time.monotonic() < began + 30:
-            server.sendto(bytes(65507), local)
+            peer.sendto(bytes(65507), local)
             time.sleep(0.001)
         ended.append(time.monotonic())
 
@@ -124,33 +101,26 @@ def check_flood():
 
 
 def check_refused(host):
-    ended = subprocess.run([*PROBE, host, *CHOSEN], capture_output=True, text=True, timeout=30)
+    ended = subprocess.run([*COMMAND, host, *CHOSEN], capture_output=True, text=True, timeout=30)
     message = f"probe: can't ask from port {LOCAL_PORT}: it's in use\n"
     assert (ended.returncode, ended.stdout, ended.stderr) == (1, "", message), ended
 
 
 def check_never_shared(host):
     """Whichever has the port first keeps it, even from a program that's willing to share."""
-    with bound(host, PORTS[0]) as server:
-        for shares in False, True:
-            with bound(host, LOCAL_PORT, shares):
+    with bound(host, PORTS[0]) as peer:
+        for offers in [], *OFFERS:
+            with bound(host, LOCAL_PORT, offers):
                 check_refused(host)
-        assert not select.select([server], [], [], 0)[0], "a refused probe sent something"
+        assert not select.select([peer], [], [], 0)[0], "a refused probe sent something"
 
         process, local = start(host, *CHOSEN)
         with process:
-            check_nobody_joins(host, LOCAL_PORT)
+            check_nobody_joins(host, ports=[LOCAL_PORT])
             check_refused(host)
             assert process.wait() == 1
         assert local == (host, LOCAL_PORT)
-        assert [server.recvfrom(100)[1][:2] for _ in range(3)] == [local] * 3
-
-
-def has_ipv6():
-    try:
-        return bool(bound("::1"))
-    except OSError:
-        return False
+        assert [peer.recvfrom(100)[1][:2] for _ in range(3)] == [local] * 3
 
 
 check_real_server()
@@ -160,6 +130,4 @@ check_never_shared("127.0.0.1")
 if has_ipv6():
     check_silence("::1", 65527)
     check_never_shared("::1")
-else:
-    print("this machine has no IPv6, so that wasn't tried")
 check_flood()

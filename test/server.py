@@ -1,6 +1,5 @@
 #!/usr/bin/env python3
 """Tries the built server on real sockets, with STUN code that shares nothing with the server's."""
-import errno
 import itertools
 import os
 import random
@@ -10,35 +9,10 @@ import subprocess
 import threading
 import time
 import zlib
-from contextlib import contextmanager
 
-PORTS = (int(os.environ["PORT"]), int(os.environ["PORT"]) + 1)
+from common import OFFERS, PORTS, bound, check_nobody_joins, has_ipv6, server, server_command
+
 COOKIE = bytes.fromhex("2112a442")
-OFFERS = ([socket.SO_REUSEPORT], [socket.SO_REUSEADDR], [socket.SO_REUSEPORT, socket.SO_REUSEADDR])
-
-
-def command(host, *more):
-    ports = ["--port", str(PORTS[0]), "--other-port", str(PORTS[1])]
-    return [os.environ["PROGRAM"], "--host", host, *more, *ports]
-
-
-@contextmanager
-def server(host, *more):
-    process = subprocess.Popen(command(host, *more), stdout=subprocess.PIPE)
-    try:
-        assert process.stdout.readline().startswith(b"listening")
-        yield process
-        process.terminate()
-        assert process.wait(10) == 0
-    finally:
-        process.kill()
-
-
-def caller(host="127.0.0.1"):
-    sock = socket.socket(socket.AF_INET6 if ":" in host else socket.AF_INET, socket.SOCK_DGRAM)
-    sock.bind((host, 0))
-    sock.settimeout(10)
-    return sock
 
 
 def checksum(covered):
@@ -97,7 +71,7 @@ def check_four_places(sock, hosts=("127.0.0.1", "127.0.0.2")):
 
 
 def check_largest_requests():
-    sock, to = caller(), ("127.0.0.1", PORTS[0])
+    sock, to = bound(), ("127.0.0.1", PORTS[0])
     count = (65507 - 28) // 4
     types = random.Random(1).sample(range(0x100, 0x8000), count)
     kind, found, _ = ask(sock, to, [(t, b"") for t in types])
@@ -108,7 +82,7 @@ def check_largest_requests():
 
 def check_junk():
     """A reply to any of the junk would arrive ahead of the one that `ask` expects."""
-    sock, to, rng = caller(), ("127.0.0.1", PORTS[0]), random.Random(2)
+    sock, to, rng = bound(), ("127.0.0.1", PORTS[0]), random.Random(2)
     for size in [0, 65507, *range(300)]:
         sock.sendto(rng.randbytes(size), to)
         sock.sendto(request([(0x8022, b"abcde")])[: size % 40], to)
@@ -119,13 +93,13 @@ def check_vanished_callers():
     """The system is told that these replies can't be delivered, which mustn't end either loop."""
     for port in PORTS * 20:
         for attributes in ([], [(3, b"\0\0\0\2")]):
-            with caller() as sock:
+            with bound() as sock:
                 sock.sendto(request(attributes), ("127.0.0.1", port))
-    check_both_ports(caller("127.0.0.2"), "127.0.0.1")
+    check_both_ports(bound("127.0.0.2"), "127.0.0.1")
 
 
 def check_many_callers():
-    socks = [caller(f"127.0.0.{2 + i}") for i in range(8)]
+    socks = [bound(f"127.0.0.{2 + i}") for i in range(8)]
     finished = []
 
     def work(sock):
@@ -147,7 +121,7 @@ def check_flood(process):
     deadline = time.monotonic() + 20
 
     def flood():
-        sock = caller()
+        sock = bound()
         while process.poll() is None and time.monotonic() < deadline:
             sock.sendto(heavy, ("127.0.0.1", PORTS[0]))
 
@@ -155,7 +129,7 @@ def check_flood(process):
     thread.start()
     time.sleep(0.2)
     for _ in range(5):
-        assert ask(caller(), ("127.0.0.1", PORTS[1]))[0] == 0x101
+        assert ask(bound(), ("127.0.0.1", PORTS[1]))[0] == 0x101
     process.terminate()
     assert process.wait(10) == 0
     thread.join()
@@ -163,33 +137,14 @@ def check_flood(process):
 
 def refusal(host, *more):
     """Returns what the server says, which mustn't start."""
-    ended = subprocess.run(command(host, *more), capture_output=True, text=True, timeout=10)
+    ended = subprocess.run(server_command(host, *more), capture_output=True, text=True, timeout=10)
     assert (ended.returncode, ended.stdout) == (1, ""), ended
     return ended.stderr
 
 
-def rival(place, offers):
-    """Returns a socket that offers to share the place, or None if it can't be bound there."""
-    sock = socket.socket(socket.AF_INET6 if ":" in place[0] else socket.AF_INET, socket.SOCK_DGRAM)
-    for option in offers:
-        sock.setsockopt(socket.SOL_SOCKET, option, 1)
-    try:
-        sock.bind(place)
-    except OSError as error:
-        assert error.errno == errno.EADDRINUSE, error
-        sock.close()
-        return None
-    return sock
-
-
-def check_nobody_joins(*hosts):
-    for host, port, offers in itertools.product(hosts, PORTS, OFFERS):
-        assert rival((host, port), offers) is None, f"another socket joined {host}, port {port}"
-
-
 def check_joins_nobody():
     for host, port, offers in itertools.product(("127.0.0.1", "127.0.0.2"), PORTS, OFFERS):
-        with rival((host, port), offers):
+        with bound(host, port, offers):
             message = refusal("127.0.0.1", "--other-host", "127.0.0.2")
         assert f"{host}:{port}" in message and "already in use" in message, message
 
@@ -200,18 +155,11 @@ def check_broadcast_hosts():
         assert host in refusal(host, "--other-host", "127.0.0.1")
     for host in "127.0.0.255", "127.0.255.255", "127.255.255.254":
         with server("127.0.0.1", "--other-host", host):
-            check_four_places(caller("127.0.0.9"), ("127.0.0.1", host))
-
-
-def has_ipv6():
-    try:
-        return bool(caller("::1"))
-    except OSError:
-        return False
+            check_four_places(bound("127.0.0.9"), ("127.0.0.1", host))
 
 
 with server("127.0.0.1") as running:
-    check_both_ports(caller(), "127.0.0.1")
+    check_both_ports(bound(), "127.0.0.1")
     check_largest_requests()
     check_junk()
     check_vanished_callers()
@@ -220,7 +168,7 @@ with server("127.0.0.1") as running:
 
 with server("127.0.0.1", "--other-host", "127.0.0.2") as running:
     check_nobody_joins("127.0.0.1", "127.0.0.2")
-    check_four_places(caller("127.0.0.9"))
+    check_four_places(bound("127.0.0.9"))
     check_largest_requests()
     check_junk()
     check_vanished_callers()
@@ -232,28 +180,28 @@ check_broadcast_hosts()
 
 with server("127.0.0.2"):
     to = ("127.0.0.2", PORTS[1])
-    kind, found, sender = ask(caller(), to, [(3, b"\0\0\0\6"), (0x7FFF, b"")])
+    kind, found, sender = ask(bound(), to, [(3, b"\0\0\0\6"), (0x7FFF, b"")])
     assert (kind, found[10], sender) == (0x111, b"\0\3\x7f\xff", to)
 
 with server("localhost"):
     check_nobody_joins("127.0.0.1")
-    check_both_ports(caller(), "127.0.0.1")
+    check_both_ports(bound(), "127.0.0.1")
 
 # Left to itself, the system would send the other port's reply from 127.0.0.1.
 with server("0.0.0.0"):
     check_nobody_joins("127.0.0.9")
-    check_both_ports(caller(), "127.0.0.9")
+    check_both_ports(bound(), "127.0.0.9")
 
 if has_ipv6():
     with server("::"):
         check_nobody_joins("::1", "127.0.0.9")
-        check_both_ports(caller("::1"), "::1")
-        check_both_ports(caller(), "127.0.0.9")
+        check_both_ports(bound("::1"), "::1")
+        check_both_ports(bound(), "127.0.0.9")
 
     for host in "::1", "0:0::1", "::1%1", f"::1%{socket.if_indextoname(1)}":
         with server(host):
             check_nobody_joins("::1")
-            check_both_ports(caller("::1"), "::1")
+            check_both_ports(bound("::1"), "::1")
 
     # An IPv4-mapped address counts as IPv4, though with a zone its socket is of another kind.
     for host, other in (
@@ -263,6 +211,4 @@ if has_ipv6():
     ):
         with server(host, "--other-host", other):
             check_nobody_joins("127.0.0.1", "127.0.0.2")
-            check_four_places(caller("127.0.0.9"))
-else:
-    print("this machine has no IPv6, so that wasn't tried")
+            check_four_places(bound("127.0.0.9"))
