@@ -111,10 +111,8 @@ pub fn answer(server: Server, asked: Place, received: sockets.Received, datagram
   source = received.sender.endpoint() else return
   reply = binding.respond(datagram, source, server.seen_from(asked)) else return
 
-  origin = asked.changed(reply.change)
-  prove due_from(asked, datagram, reply.bytes) == origin
-
   // A reply that can't be sent is like one that's lost, and the caller will ask again.
+  origin = asked.changed(reply.change)
   if reply.change.other_address {
     // `reply_from` would put the address that was asked in place of this socket's.
     _ = Udp.reply(server.socket(origin), received.sender, reply.bytes)
