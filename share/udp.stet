@@ -11,12 +11,13 @@ pub data Refused { reason: sockets.SocketError }
 // `net.listen_udp` would let another program join the port, and take some of its datagrams.
 // `prepare` is given the socket before it's bound, and so before anything can arrive.
 pub fn open_unshared<E>(
-  family: sockets.Family,
+  is_ipv4: Bool,
   host: net.Host,
   port: net.Port,
   prepare: fn(net.Socket) fails E,
 ) -> net.Socket {
-  socket = match Datagrams.open(family) {
+  // With the families written out here, a release can tell that no other kind is opened.
+  socket = match Datagrams.open(if is_ipv4 { :ipv4 } else { :ipv6 }) {
     :ok(opened) => opened
     :failed(reason) => fail Refused { reason }
   }

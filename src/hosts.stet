@@ -7,22 +7,23 @@ import /share/addresses
 import ./place { Pair }
 
 pub data Host {
-  name: net.Host,          // as the user wrote it
-  numeric: net.Host,       // as the system is given it
-  family: sockets.Family,  // of the socket that can be bound there
-  address: Addr?,          // none unless the name is an IP address
+  name: net.Host,  // as the user wrote it
+  address: Addr?,  // none unless the name is an IP address
+  is_ipv4: Bool,   // whether it takes an IPv4 socket
 }
 
 // An IPv4-mapped address counts as IPv4, but only an IPv6 socket can take one that has a zone.
 pub fn Host.new(name: net.Host) -> Host {
-  if name == "localhost" {
-    return Host { name, numeric: "127.0.0.1", family: :ipv4, address: none }
-  }
+  (written, zone) = addr.parse_with_zone(name)
+    else return Host { name, address: none, is_ipv4: name == "localhost" }
 
-  parsed = addr.parse_with_zone(name)
-  address = parsed.map(((written, _)) => written.unmapped())
-  is_ipv4 = address is some(:v4(_)) and parsed is some((_, none))
-  Host { name, numeric: name, family: if is_ipv4 { :ipv4 } else { :ipv6 }, address }
+  address = written.unmapped()
+  Host { name, address, is_ipv4: address is :v4(_) and zone is none }
+}
+
+// The system only binds a socket to an address, and not to a name.
+pub fn Host.numeric(self) -> net.Host {
+  if @name == "localhost" { "127.0.0.1" } else { @name }
 }
 
 // Returns none unless a reply could come from either host, and could truly say which.

@@ -110,8 +110,8 @@ fn listen_at_both(host: Host, options: Options) -> Pair<net.Socket> {
 
 fn listen(host: Host, port: net.Port) -> net.Socket {
   udp.open_unshared(
-    host.family,
-    host.numeric,
+    host.is_ipv4,
+    host.numeric(),
     port,
     socket => prepare(socket, port),
   ) catch udp.Refused(refused) {

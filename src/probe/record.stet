@@ -63,8 +63,7 @@ pub fn Recorder.open(server: net.Host, port: net.Port, local_port: net.Port?) ->
 }
 
 fn bind(address: Addr, zone: u32, port: net.Port) -> net.Socket {
-  family: sockets.Family = if address is :v4(_) { :ipv4 } else { :ipv6 }
-  udp.open_unshared(family, host_of(address, zone), port, _ => {}) catch e {
+  udp.open_unshared(address is :v4(_), host_of(address, zone), port, _ => {}) catch e {
     fail port_refused(port, e.reason)
   }
 }
