@@ -48,8 +48,8 @@ pub fn unanswered_changes(requests: Requests) -> Map<Size, Change> {
 
 pub type Outcome = usable(Reply) | ignored(reason: Text)
 
-// Decides whether a datagram that was received can be used. Either way, its request is answered.
-pub fn judge(
+// Decides whether a datagram that was received can be used, and marks any request that it answers.
+pub inline fn judge(
   edit requests: Requests,
   local: Endpoint?,
   line: Size,
