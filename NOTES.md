@@ -26,9 +26,9 @@
 14. Neither the server nor `probe` ever shares a port with another program, even a port that the
     system chose. Nobody else can listen there while it runs, and it doesn't start if another
     program is there first, even one that offers to share.
-15. A `local` line with 0.0.0.0, ::, a multicast address or port 0 counts as unknown. It's of neither
-    family, so it never makes `explain` refuse a file for mixing them, and the answers are those of
-    a file without it.
+15. A `local` line with 0.0.0.0, ::, a multicast address or port 0 counts as unknown. It's of
+    neither family, so it never makes `explain` refuse a file for mixing them, and the answers are
+    those of a file without it.
 
 ## Other rules of the server
 - A request in the form of RFC 3489, with no magic cookie, gets no reply. Nor does one from
@@ -67,19 +67,20 @@
 - `--local-port` is from 1 to 65535, and may equal `--port` or `--other-port`. If it's in use at the
   device's IP address, or isn't allowed, `probe` says why and names it, sends and prints nothing,
   and exits with 1. A socket at another of the device's IP addresses isn't in the way.
-- The `reused` line comes straight after the `local` line. The owner wants no option to leave it out.
+- The `reused` line comes straight after the `local` line. The owner wants no option to leave it
+  out.
 
 ## Other rules of `explain`
 - White space in a saved file is a space, a tab, a form feed or a CR. A line with more than white
   space on both sides of a CR is refused, even in a comment.
-- A `local` line can only come once, before any datagram. A `reused` line can come anywhere, and only
-  affects filtering.
+- A `local` line can only come once, before any datagram. A `reused` line can come anywhere, and
+  only affects filtering.
 - Saved replies are from one socket, so a file that mixes IPv4 with IPv6 is refused. An IPv4-mapped
   address counts as IPv4.
 - The explanation ignores a reply that's damaged, is an error, answers no earlier request, or has an
   identifier that had been sent to two servers by then.
-- It also ignores a reply if the server that was asked may be on this side of the router. The request
-  still counts as a contact. That's when any of these is true:
+- It also ignores a reply if the server that was asked may be on this side of the router. The
+  request still counts as a contact. That's when any of these is true:
   - The reply shows that server's IP address, or an IPv6 address with the same first 64 bits.
   - The server's address is public, and the one shown isn't.
   - The server's address isn't public, and no `local` line gives another address than the one shown.

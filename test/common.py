@@ -1,6 +1,6 @@
 """What the scripts here share: the built programs, a running server, and sockets on loopback.
 
-This has no #! line, so it isn't run as a script. Like the scripts, it uses none of the programs' code.
+With no #! line, this isn't run as a script. Like the scripts, it uses none of the programs' code.
 """
 import errno
 import os
